@@ -1,0 +1,94 @@
+// Lays the turned ice on the cloth, where stitches can only sit on whole squares. On the cloth,
+// x = 0 is under the berg's center, rows from y = 0 up are air, and the rest are sea.
+import math { pi }
+import vectors { Vec2 }
+import ./ice { Ice, Spot, nearest }
+
+// The first row that's underwater, along which the sea's surface is stitched.
+pub const surface_row = -1
+
+const slope_unit = 4096
+
+// A rotation, as some quarter turns and then three shears. Each shear slides whole rows or columns,
+// so stitches never collide or leave holes, as they would if each were turned and then rounded.
+type Turn { quarters: Int, row_slope: Int, column_slope: Int }
+
+fn Turn.by(angle: F64) -> Turn {
+  quarters = nearest(angle / (pi / 2.0))
+  rest = angle - F64(quarters) * pi / 2.0
+  Turn {
+    quarters,
+    row_slope: nearest(-(rest / 2.0).tan() * F64(slope_unit)),
+    column_slope: nearest(rest.sin() * F64(slope_unit)),
+  }
+}
+
+fn Turn.apply(self, spot: Spot) -> Spot {
+  (x, y) = match @quarters.floor_mod(4) {
+    0 => (spot.x, spot.y)
+    1 => (-spot.y, spot.x)
+    2 => (-spot.x, -spot.y)
+    else => (spot.y, -spot.x)
+  }
+
+  slid_x = x + slide(@row_slope, y)
+  slid_y = y + slide(@column_slope, slid_x)
+  Spot { x: slid_x + slide(@row_slope, slid_y), y: slid_y }
+}
+
+fn slide(slope: Int, distance: Int) -> Int {
+  (slope * distance + slope_unit / 2).floor_div(slope_unit)
+}
+
+pub type Pose { pub readonly angle: F64, turn: Turn, origin: Spot }
+
+pub fn Pose.new(ice: Ice, angle: F64) -> Pose {
+  turn = Turn.by(angle)
+  x = nearest(ice.center().rotate(Vec2 { x: angle.cos(), y: angle.sin() }).x)
+  y = first_dry_row(ice.stitches.map(spot => turn.apply(spot).y))
+  Pose { angle, turn, origin: Spot { x, y } }
+}
+
+// The square of the cloth that holds a stitch of the ice.
+pub fn Pose.on_cloth(self, stitch: Spot) -> Spot {
+  turned = @turn.apply(stitch)
+  Spot { x: turned.x - @origin.x, y: turned.y - @origin.y }
+}
+
+pub proof fn stitches_never_collide(pose: Pose, one: Spot, other: Spot) {
+  claim if one != other { pose.on_cloth(one) != pose.on_cloth(other) }
+}
+
+// The exact point of the ice that's at the middle of a square of the cloth.
+pub fn Pose.in_ice(self, square: Spot) -> Vec2<F64> {
+  (square.point() + @origin.point()).rotate(Vec2 { x: @angle.cos(), y: -@angle.sin() })
+}
+
+// How far the stitches below a row are from being nine tenths of them all, in tenths of a stitch.
+spec fn miss(rows: [Int], dry: Int) -> Int {
+  (10 * rows.count(row => row < dry) - 9 * rows.size).abs()
+}
+
+// Given the row of each stitch, returns the row below which the sea should stand.
+fn first_dry_row(rows: [Int]) -> Int {
+  require not rows.is_empty()
+  claim every other: Int { miss(rows, result) <= miss(rows, other) }
+
+  lowest = rows.min() else never
+  highest = rows.max() else never
+  var best = lowest, least_miss = 9 * rows.size
+  for dry in lowest + 1..highest + 2 {
+    invariant least_miss == miss(rows, best)
+    invariant every other: Int {
+      if other < dry { least_miss <= miss(rows, other) }
+    }
+
+    off_by = (10 * rows.count(row => row < dry) - 9 * rows.size).abs()
+    if off_by < least_miss {
+      best = dry
+      least_miss = off_by
+    }
+  }
+
+  best
+}

@@ -1,0 +1,28 @@
+import random
+import ./ice { carve }
+import ./shapes { drawn }
+
+test "a quarter turn counterclockwise lifts the right-hand end" {
+  ice = drawn(["##########"])
+  pose = Pose(ice, pi / 2.0)
+  expect pose.on_cloth(Spot { x: 9, y: 0 }) == Spot { x: 0, y: 0 }
+  expect pose.on_cloth(Spot { x: 0, y: 0 }) == Spot { x: 0, y: -9 }
+}
+
+test "at any angle, each stitch lies near its true place" (seed: u32, degrees: i16) {
+  var rng = random.new(seed)
+  ice = carve(12.0, edit rng)
+  pose = Pose(ice, F64(degrees).to_radians())
+  for stitch in ice.stitches {
+    expect (pose.in_ice(pose.on_cloth(stitch)) - stitch.point()).length() < 1.5
+  }
+}
+
+test "at any angle, the berg is centered and about nine tenths under" (seed: u32, degrees: i16) {
+  var rng = random.new(seed)
+  ice = carve(12.0, edit rng)
+  pose = Pose(ice, F64(degrees).to_radians())
+  squares = ice.stitches.map(stitch => pose.on_cloth(stitch))
+  expect squares.sum(square => square.x).abs() < squares.size
+  expect 87 <= 100 * squares.count(square => square.y <= surface_row) / squares.size <= 92
+}
