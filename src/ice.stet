@@ -48,7 +48,7 @@ pub fn Ice.is_loose(self, spot: Spot) -> Bool {
 }
 
 pub fn Ice.remove(edit self, spot: Spot) {
-  require @is_loose(spot)
+  proved require @is_loose(spot)
 
   _ = @stitches.swap_remove(spot)
 }

@@ -1,0 +1,83 @@
+// The floating berg. Other modules can only take a stitch from it or let time pass, so nothing but
+// its own balance can turn it.
+import ./buoyancy { trim }
+import ./ice { Ice, Spot }
+import ./pose { Pose, surface_row }
+
+// In each tick, the spin gains this many radians for each radius of arm, and keeps this share of
+// what it had.
+const leverage = 0.25
+const glide = 0.96
+
+// The water's drag holds the berg still against an arm and a spin that are smaller than these.
+const least_arm = 0.001
+const least_spin = 0.003
+
+// The picture follows the berg in steps of this many radians, so that its outline doesn't shimmer.
+const least_visible_turn = 0.05
+
+pub type Berg {
+  pub readonly ice: Ice,
+  pub readonly angle: F64 = 0.0,
+  pub readonly spin: F64 = 0.0,
+  pub readonly is_at_rest: Bool = false,
+  shown_angle: F64 = 0.0,
+}
+  claim if @is_at_rest { is_balanced(@ice, @angle) and @spin == 0.0 }
+
+spec fn is_balanced(ice: Ice, angle: F64) -> Bool { trim(ice, angle).arm.abs() < 0.001 }
+
+// Puts ice in the water upright. It may have to sway before it comes to rest.
+pub fn Berg.new(take ice: Ice) -> Berg { Berg { ice } }
+
+pub fn Berg.pose(self) -> Pose { Pose(@ice, @shown_angle) }
+
+// Lets one tick of time pass.
+pub fn Berg.sway(edit self) {
+  claim identical(@ice, old @ice)
+  claim if old @is_at_rest { identical(self, old self) }
+  claim if old @spin == 0.0 and is_balanced(@ice, old @angle) {
+    @is_at_rest and identical(@angle, old @angle)
+  }
+
+  if @is_at_rest { return }
+  arm = trim(@ice, @angle).arm
+  if arm.abs() < least_arm and @spin.abs() < least_spin {
+    @spin = 0.0
+    @is_at_rest = true
+    return
+  }
+
+  @spin = glide * @spin + leverage * arm
+  @angle += @spin
+  if (@angle - @shown_angle).abs() > least_visible_turn { @shown_angle = @angle }
+}
+
+// Lets time pass until the berg is at rest, which the drag always brings about.
+pub fn Berg.settle(edit self) {
+  while not @is_at_rest { @sway() }
+}
+
+// The stitches that the water can reach.
+pub fn Berg.underside(self) -> List<Spot> {
+  pose = @pose()
+  @ice.stitches.keys().filter(stitch => is_within_reach(@ice, pose, stitch))
+}
+
+fn is_within_reach(ice: Ice, pose: Pose, stitch: Spot) -> Bool {
+  ice.is_loose(stitch) and pose.on_cloth(stitch).y <= surface_row
+}
+
+// Melts one stitch of a resting berg's underside.
+pub fn Berg.unpick(edit self, stitch: Spot) {
+  require @is_at_rest, is_within_reach(@ice, @pose(), stitch)
+  claim @ice.stitches.size == (old @ice).stitches.size - 1
+  claim every spot: Spot {
+    @ice.stitches.has(spot) == ((old @ice).stitches.has(spot) and spot != stitch)
+  }
+
+  claim identical(@angle, old @angle) and @spin == 0.0
+
+  @is_at_rest = false
+  @ice.remove(stitch)
+}
