@@ -3,6 +3,7 @@
 import ./buoyancy { trim }
 import ./ice { Ice, Spot }
 import ./pose { Pose, surface_row }
+import ./seam { Seam }
 
 // In each tick, the spin gains this many radians for each radius of arm, and keeps this share of
 // what it had.
@@ -16,14 +17,21 @@ const least_spin = 0.003
 // The picture follows the berg in steps of this many radians, so that its outline doesn't shimmer.
 const least_visible_turn = 0.05
 
+// A berg that leans by no more than this many radians is still resting on its last waterline.
+const greatest_lean = 0.4
+
 pub type Berg {
   pub readonly ice: Ice,
   pub readonly angle: F64 = 0.0,
   pub readonly spin: F64 = 0.0,
   pub readonly is_at_rest: Bool = false,
+  pub readonly seams: List<Seam> = [],  // The oldest comes first.
   shown_angle: F64 = 0.0,
 }
   claim if @is_at_rest { is_balanced(@ice, @angle) and @spin == 0.0 }
+  claim if @is_at_rest {
+    @seams.last() is some(seam) and not ((@angle - seam.angle).abs() > 0.4)
+  }
 
 spec fn is_balanced(ice: Ice, angle: F64) -> Bool { trim(ice, angle).arm.abs() < 0.001 }
 
@@ -32,9 +40,12 @@ pub fn Berg.new(take ice: Ice) -> Berg { Berg { ice } }
 
 pub fn Berg.pose(self) -> Pose { Pose(@ice, @shown_angle) }
 
-// Lets one tick of time pass.
+// Lets one tick of time pass. If the berg comes to rest in a new position, it gains a seam.
 pub fn Berg.sway(edit self) {
   claim identical(@ice, old @ice)
+  claim (old @seams).size <= @seams.size <= (old @seams).size + 1
+  claim identical(@seams[..(old @seams).size], (old @seams)[..])
+  claim @is_at_rest or @seams.size == (old @seams).size
   claim if old @is_at_rest { identical(self, old self) }
   claim if old @spin == 0.0 and is_balanced(@ice, old @angle) {
     @is_at_rest and identical(@angle, old @angle)
@@ -43,6 +54,11 @@ pub fn Berg.sway(edit self) {
   if @is_at_rest { return }
   arm = trim(@ice, @angle).arm
   if arm.abs() < least_arm and @spin.abs() < least_spin {
+    if is_new_position(@seams, @angle) {
+      @shown_angle = @angle
+      @seams.push(Seam(Pose(@ice, @angle)))
+    }
+
     @spin = 0.0
     @is_at_rest = true
     return
@@ -51,6 +67,11 @@ pub fn Berg.sway(edit self) {
   @spin = glide * @spin + leverage * arm
   @angle += @spin
   if (@angle - @shown_angle).abs() > least_visible_turn { @shown_angle = @angle }
+}
+
+fn is_new_position(seams: [Seam], angle: F64) -> Bool {
+  latest = seams.last() else return true
+  (angle - latest.angle).abs() > greatest_lean
 }
 
 // Lets time pass until the berg is at rest, which the drag always brings about.
@@ -77,6 +98,7 @@ pub fn Berg.unpick(edit self, stitch: Spot) {
   }
 
   claim identical(@angle, old @angle) and @spin == 0.0
+  claim identical(@seams, old @seams)
 
   @is_at_rest = false
   @ice.remove(stitch)

@@ -13,6 +13,7 @@ test "a berg that doesn't melt never turns" {
   var berg = block(20, 10)
   for _ in 0..1000 { berg.sway() }
   expect berg.angle == 0.0
+  expect berg.seams.size == 1
 }
 
 test "the water reaches the edge below the surface, and nothing else" {
@@ -33,6 +34,18 @@ test "a pillar that loses a corner falls toward it, and lies flat" {
 
   expect berg.angle.is_near(pi / 2.0, 0.05)
   expect berg.pose().angle.is_near(berg.angle, 0.05)
+  expect berg.seams.map(seam => seam.angle) == [0.0, berg.angle]
+}
+
+test "a small lean leaves no new seam" {
+  var berg = block(14, 10)
+  for y in 0..6 {
+    berg.unpick(Spot { x: 0, y })
+    berg.settle()
+  }
+
+  expect berg.angle > 0.0
+  expect berg.seams.size == 1
 }
 
 test "whatever melts, the berg comes to rest, and never by climbing" (seed: u32) {
