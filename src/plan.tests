@@ -1,0 +1,22 @@
+import ./shapes { is_one_piece }
+
+test "a plan gives five real rolls, and leaves a smaller berg that shows its seams" {
+  var rng = random.new(each(1..=3))
+  plan = Plan(each(7.7, 11.0), edit rng)
+  var berg = Berg(plan.ice), turns = List<F64>()
+  berg.settle()
+  for stitch in plan.melt {
+    (angle, seams) = (berg.angle, berg.seams.size)
+    berg.unpick(stitch)
+    berg.settle()
+    if berg.seams.size > seams { turns.push((berg.angle - angle).abs().to_degrees()) }
+  }
+
+  expect turns.size == 5
+  expect turns.all(turn => turn > 45.0)
+  expect is_one_piece(berg.ice.stitches)
+  expect 49 <= 100 * berg.ice.stitches.size / plan.ice.stitches.size <= 80
+  for seam in berg.seams {
+    expect berg.ice.stitches.count(stitch => is_near(seam, stitch, 0.5)) >= 3
+  }
+}
