@@ -40,6 +40,11 @@ pub fn Berg.new(take ice: Ice) -> Berg { Berg { ice } }
 
 pub fn Berg.pose(self) -> Pose { Pose(@ice, @shown_angle) }
 
+// Which seam shows on a square of the cloth. Where seams cross, the later one is on top.
+pub fn Berg.seam_at(self, pose: Pose, square: Spot) -> Int? {
+  @seams.find_last_where(seam => seam.crosses(pose, square))
+}
+
 // Lets one tick of time pass. If the berg comes to rest in a new position, it gains a seam.
 pub fn Berg.sway(edit self) {
   claim identical(@ice, old @ice)

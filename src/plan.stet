@@ -88,10 +88,7 @@ fn Draft.after_roll(self, current: Current) -> Draft? {
 // Whether each seam has at least three stitches on the cloth that no later seam covers.
 fn shows_every_seam(berg: Berg) -> Bool {
   pose = berg.pose()
-  on_top = berg.ice.stitches.keys().filter_map(stitch => {
-    berg.seams.find_last_where(seam => seam.crosses(pose, pose.on_cloth(stitch)))
-  })
-
+  on_top = berg.ice.stitches.keys().filter_map(stitch => berg.seam_at(pose, pose.on_cloth(stitch)))
   List.filled_by(berg.seams.size, at => on_top.count(top => top == at)).all(count => count >= 3)
 }
 

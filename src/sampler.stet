@@ -1,0 +1,109 @@
+// Plays a plan frame by frame: the berg rests and is sewn, melts, rolls, and rests again.
+import random
+import ./berg { Berg }
+import ./hoop { Hoop }
+import ./ice { Spot }
+import ./plan { Plan }
+import ./sea { Sea }
+
+const ticks_per_frame = 2
+
+// How long wet ice takes to pale in the air. The water waits as long after each roll.
+const paling_frames = 60
+
+// The melting is spread over about this many frames, however many stitches there are.
+const melting_frames = 480
+
+// What the berg is doing.
+pub type Mood = resting | melting | leaning | thinking | rolling | dripping | finished
+
+pub type Sampler {
+  pub readonly hoop: Hoop,
+  pub readonly berg: Berg,
+  pub readonly sea: Sea,
+  pub readonly frame: Int = 0,
+  melt: List<Spot>,
+  // The frames for which each stitch that's above the water has been there, up to paling_frames.
+  time_in_air: Map<Spot, Int>,
+  since_seam: Int = 0,
+  since_stitch: Int = 0,
+  rolling_for: Int = 0,
+}
+
+pub fn Sampler.new(hoop: Hoop, seed: Int) -> Sampler {
+  var rng = random.new(seed)
+  plan = Plan(hoop.berg_radius(), edit rng)
+  var berg = Berg(plan.ice)
+  berg.settle()
+  time_in_air = Map.of(in_air(berg), stitch => (stitch, paling_frames))
+  Sampler { hoop, berg, sea: Sea(hoop), melt: plan.melt, time_in_air }
+}
+
+fn in_air(berg: Berg) -> List<Spot> {
+  pose = berg.pose()
+  berg.ice.stitches.keys().filter(stitch => pose.on_cloth(stitch).y >= 0)
+}
+
+// Moves on to the next frame.
+pub fn Sampler.advance(edit self) {
+  // At most one stitch goes in a frame, and it becomes a thread.
+  claim 0 <= @sea.threads.size - (old @sea).threads.size <= 1
+  claim @berg.ice.stitches.size + @sea.threads.size
+    == (old @berg).ice.stitches.size + (old @sea).threads.size
+
+  @frame += 1
+  @since_seam += 1
+  @since_stitch += 1
+  @sea.drift()
+  if @berg.is_at_rest { @melt_if_due() } else { @sway() }
+  @time_in_air = Map.of(in_air(@berg), stitch => {
+    (stitch, min((@time_in_air.get(stitch) else 0) + 1, paling_frames))
+  })
+}
+
+fn Sampler.melt_if_due(edit self) {
+  stitch = @melt.get(@sea.threads.size) else return
+  if @since_seam < paling_frames or @since_stitch < melting_frames / @melt.size { return }
+  pose = @berg.pose()
+  square = pose.on_cloth(stitch)
+  squares = @berg.ice.stitches.map(each => pose.on_cloth(each))
+  @sea.release(square, @berg.seam_at(pose, square), squares)
+
+  // allow(slow-guard): the berg checks the plan's stitch for itself, at most once a frame.
+  @berg.unpick(stitch)
+  @since_stitch = 0
+}
+
+fn Sampler.sway(edit self) {
+  seams = @berg.seams.size
+  for _ in 0..ticks_per_frame { @berg.sway() }
+  if @rolling_for > 0 or @tilt() > 0.5 { @rolling_for += 1 }
+  if @berg.is_at_rest { @rolling_for = 0 }
+  if @berg.seams.size > seams { @since_seam = 0 }
+}
+
+// How far the berg has turned from its latest waterline, in radians.
+fn Sampler.tilt(self) -> F64 {
+  latest = @berg.seams.last() else panic("a berg that has rested has a seam")
+  (@berg.angle - latest.angle).abs()
+}
+
+pub fn Sampler.mood(self) -> Mood {
+  if @rolling_for > 0 {
+    return if @rolling_for < 24 { :rolling } else { :dripping }
+  }
+
+  if @since_seam < paling_frames { return :resting }
+  if @berg.is_at_rest and @sea.threads.size == @melt.size and @sea.is_calm() { return :finished }
+  if not @berg.is_at_rest and @since_stitch > 8 and @tilt() > 0.2 { return :thinking }
+  if @tilt() > 0.1 { :leaning } else { :melting }
+}
+
+// From 0 for a stitch that's wet through, to 1 for one that has turned white.
+pub fn Sampler.paleness(self, stitch: Spot) -> F64 {
+  F64(@time_in_air.get(stitch) else 0) / F64(paling_frames)
+}
+
+// The x of the needle that sews the latest seam from left to right. It starts and ends well clear
+// of the berg, and the seam only shows behind it.
+pub fn Sampler.needle_x(self) -> Int { @hoop.size * (@since_seam - 20) / 40 }
