@@ -15,8 +15,8 @@ const rim = 0.9  // The width of the wood, in squares.
 
 const sky = Color.rgb(48, 58, 96)
 const sea = Color.rgb(10, 20, 42)
-const lit_wood = Color.rgb(218, 172, 112)
-const shaded_wood = Color.rgb(168, 120, 72)
+const lit_wood = Color.rgb(220, 180, 116)
+const shaded_wood = Color.rgb(178, 142, 82)
 const brass = Color.rgb(226, 196, 110)
 
 fn Hoop.inner_radius(self) -> F64 { F64(@size) / 2.0 - rim }

@@ -19,6 +19,7 @@ pub type Mood = resting | melting | leaning | thinking | rolling | dripping | fi
 
 pub type Sampler {
   pub readonly hoop: Hoop,
+  pub readonly seed: u32,
   pub readonly berg: Berg,
   pub readonly sea: Sea,
   pub readonly frame: Int = 0,
@@ -30,13 +31,13 @@ pub type Sampler {
   rolling_for: Int = 0,
 }
 
-pub fn Sampler.new(hoop: Hoop, seed: Int) -> Sampler {
+pub fn Sampler.new(hoop: Hoop, seed: u32) -> Sampler {
   var rng = random.new(seed)
   plan = Plan(hoop.berg_radius(), edit rng)
   var berg = Berg(plan.ice)
   berg.settle()
   time_in_air = Map.of(in_air(berg), stitch => (stitch, paling_frames))
-  Sampler { hoop, berg, sea: Sea(hoop), melt: plan.melt, time_in_air }
+  Sampler { hoop, seed, berg, sea: Sea(hoop), melt: plan.melt, time_in_air }
 }
 
 fn in_air(berg: Berg) -> List<Spot> {
@@ -59,6 +60,10 @@ pub fn Sampler.advance(edit self) {
   @time_in_air = Map.of(in_air(@berg), stitch => {
     (stitch, min((@time_in_air.get(stitch) else 0) + 1, paling_frames))
   })
+}
+
+pub fn Sampler.skip_to_end(edit self) {
+  while @mood() != :finished { @advance() }
 }
 
 fn Sampler.melt_if_due(edit self) {

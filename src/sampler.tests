@@ -8,7 +8,7 @@ fn squares(sampler: Sampler) -> Set<Spot> {
 }
 
 // Plays a whole sampler, and passes each frame to `look` along with the one before it.
-fn watch(size: HoopSize, seed: Int, look: fn(Sampler, Sampler)) -> Sampler {
+fn watch(size: HoopSize, seed: u32, look: fn(Sampler, Sampler)) -> Sampler {
   var sampler = Sampler(Hoop { size }, seed)
   while sampler.mood() != :finished {
     before = copy sampler
@@ -66,7 +66,7 @@ test "a belly comes up wet, and pales a little in each frame" {
 
 test "the berg leans and thinks about it before every roll" {
   var moods = List<Mood>()
-  _ = watch(21, each(1..=3), (_, after) => moods.push(after.mood()))
+  _ = watch(21, each(1, 2, 3), (_, after) => moods.push(after.mood()))
   moods.dedup()
   expect moods.count(mood => mood == :rolling) == 5
   for at, mood in moods {

@@ -1,0 +1,68 @@
+// These tests run the real main on a simulated machine.
+import extra/tui
+import server/scenarios { CommandResult, HostProcess, run_command, start_command }
+
+const small = "--seed 1 --size 21"
+const frame_lines = 23
+const last_caption = "Every way it has ever floated. Yours to keep."
+
+fn with_tool(scene: fn()) { scenarios.run(main, autostart: false, scene) }
+
+fn last_frame() -> Text { run_command("{small} --last").stdout }
+
+// What a terminal of 80 by 24 shows, without the spaces at the ends of its lines.
+fn visible(process: HostProcess) -> List<Text> {
+  var pane = tui.Pane.new(80, 24, 0)
+  _ = pane.push(process.terminal_output().bytes)
+  pane.frame(0).text().trim_end().lines().map(line => "{line.trim_end()}")
+}
+
+test "a pipe gets every frame in plain lines, and --last gets the last of them" with scenarios {
+  with_tool(() => {
+    all = run_command(small)
+    expect all.exit_code == 0 and all.stderr == ""
+    expect all.stdout.lines().size == frame_lines * all.stdout.count("Iceberg Sampler")
+    expect all.stdout.count("Iceberg Sampler") > 1000
+    expect not all.stdout.contains("\u{1b}")
+    expect all.stdout.ends_with(last_frame())
+    expect last_frame().lines().size == frame_lines
+    expect last_frame().ends_with("{last_caption}\n")
+  })
+}
+
+test "the number on a sampler stitches it again, and another number doesn't" with scenarios {
+  with_tool(() => {
+    first = run_command("--size 21 --last").stdout
+    seed = first.lines()[0].words().last() else never
+    expect run_command("--size 21 --last --seed {seed}").stdout == first
+    expect run_command("--size 21 --last --seed 2").stdout.lines()[1..] != last_frame().lines()[1..]
+  })
+}
+
+test "--color colors a file" with scenarios {
+  with_tool(() => expect run_command("{small} --last --color").stdout.contains("\u{1b}["))
+}
+
+test "a terminal is filled, takes about two minutes, and keeps the last frame" with scenarios {
+  set_time_limit(120s)
+  with_tool(() => {
+    process = start_command("--seed 1", piped_input: some([]), has_terminal: true)
+    expect process.wait_for_exit(80s) is none
+    expect process.wait_for_exit(80s) == 0
+    expect visible(process) == last_frame().lines().map(line => "{line.trim_end()}")
+  })
+}
+
+test "a hoop that can't be drawn is refused" with scenarios {
+  with_tool(() => {
+    for wrong in ["--size 20", "--size 51", "--speed 0", "--seed -1", "--seed 4294967296"] {
+      result = run_command(wrong)
+      expect result.exit_code == 2 and result.stdout == ""
+    }
+
+    cramped = start_command("--size 22", has_terminal: true)
+    expect cramped.wait_for_exit(1s) == 2
+    expect visible(cramped)
+      == ["iceberg: the hoop needs a terminal of 56 columns and 25 rows, or --last"]
+  })
+}

@@ -1,0 +1,179 @@
+// Draws one frame of a sampler as lines of text.
+import colors { ColorSupport }
+import extra/tui { Color, Frame, Style }
+import ./ice { Spot, nearest }
+import ./pose { surface_row }
+import ./sampler { Mood, Sampler }
+
+// What the picture needs besides the hoop: a row above it for the title, and a key on its right.
+pub const title_rows = 1
+pub const key_columns = 12
+
+const cross = "××"
+
+type Dye = (u8, u8, u8)
+
+// The seams' threads, in the order that they're used. With few colors or none, each is shown by its
+// symbol, as on a cross-stitch chart.
+table Floss | dye: Dye        | symbol: Str {
+  poppy     | (255, 72, 88)   | "@@"
+  gold      | (255, 208, 56)  | "##"
+  mint      | (64, 232, 160)  | "OO"
+  violet    | (184, 120, 255) | "%%"
+  flame     | (255, 140, 40)  | "$$"
+  rose      | (255, 140, 208) | "&&"
+}
+
+const snow: Dye = (250, 253, 255)
+const wet_ice: Dye = (64, 140, 250)
+const deep_ice: Dye = (36, 76, 208)
+const deep_ground: Dye = (12, 28, 112)
+const starlight: Dye = (214, 204, 160)
+const foam: Dye = (150, 215, 240)
+const wave: Dye = (56, 116, 172)
+const shadow: Dye = (6, 12, 40)
+
+fn mix(from: Dye, to: Dye, share: F64) -> Dye {
+  (blend(from.0, to.0, share), blend(from.1, to.1, share), blend(from.2, to.2, share))
+}
+
+fn blend(from: u8, to: u8, share: F64) -> u8 {
+  u8(nearest(F64(from) + (F64(to) - F64(from)) * share))
+}
+
+fn color(dye: Dye) -> Color { :rgb(dye.0, dye.1, dye.2) }
+
+// A stitch is a bright cross on a darker ground of the same dye.
+fn stitched(dye: Dye, ground: F64) -> Style {
+  Style { color: color(dye), background: color(mix(shadow, dye, ground)), bold: true }
+}
+
+pub table caption(mood: Mood) -> Str {
+  :resting  => "It rests, and the sea sews a seam."
+  :melting  => "The water unpicks it, stitch by stitch."
+  :leaning  => "It leans."
+  :thinking => "It thinks about it."
+  :rolling  => "Over it goes!"
+  :dripping => "Up comes a wet blue belly."
+  :finished => "Every way it has ever floated. Yours to keep."
+}
+
+pub fn lines(sampler: Sampler, palette: ColorSupport) -> List<Text> {
+  size = sampler.hoop.size
+  is_chart = palette is not (:ansi256 | :true_color)
+  var frame = Frame.new((2 * size + key_columns, title_rows + size))
+  sampler.hoop.draw(edit frame)
+  draw_stars(edit frame, sampler)
+  draw_sea(edit frame, sampler)
+  draw_berg(edit frame, sampler, is_chart)
+  draw_labels(edit frame, sampler, is_chart)
+  var rows = frame.runs()
+
+  // In 16 colors, the cloth and the ice would be the same blue.
+  if is_chart {
+    for edit runs in rows {
+      for edit run in runs { run.style.background = :usual }
+    }
+  }
+
+  rows.map(runs => tui.format_runs(runs, palette))
+}
+
+// Puts one character on the bare cloth. Whatever is behind the wood is left out.
+fn embroider(edit frame: Frame, sampler: Sampler, cell: (Int, Int), mark: Str, dye: Dye) {
+  (column, row) = cell
+  if not sampler.hoop.is_cloth(column, row) { return }
+  frame.put(column, row, mark, Style {
+    color: color(dye),
+    background: sampler.hoop.cloth_color(row),
+  })
+}
+
+// Where the stars are, in hundredths of the hoop's width and height.
+const stars = [(20, 20), (27, 13), (35, 18), (40, 8), (58, 10), (66, 17), (71, 12), (81, 21)]
+
+fn draw_stars(edit frame: Frame, sampler: Sampler) {
+  size = sampler.hoop.size
+  for at, (across, down) in stars {
+    mark = if (sampler.frame / 16 + at) % 3 == 0 { "+" } else { "·" }
+    cell = (2 * size * across / 100, title_rows + size * down / 100)
+    embroider(edit frame, sampler, cell, mark, starlight)
+  }
+}
+
+fn draw_sea(edit frame: Frame, sampler: Sampler) {
+  (_, surface) = sampler.hoop.cell_of(Spot { x: 0, y: surface_row })
+  swell = sampler.frame / 5
+  for column in 0..2 * sampler.hoop.size {
+    if (column - swell).floor_mod(3) != 0 {
+      embroider(edit frame, sampler, (column, surface), "━", foam)
+    }
+  }
+
+  for thread in sampler.sea.threads {
+    (column, row) = thread.cell()
+    dye = thread.seam.map(seam => Floss.all[seam].dye)
+    if thread.has_joined() {
+      mark = if (column + 2 * row - swell).floor_mod(12) < 6 { "~" } else { "─" }
+      embroider(edit frame, sampler, (column, row), mark, mix(wave, dye else wave, 0.6))
+    } else {
+      mark = ["(", "s", ")", "s"][(column + row + sampler.frame / 3).floor_mod(4)]
+      embroider(edit frame, sampler, (column, row), mark, dye else foam)
+    }
+  }
+}
+
+fn draw_berg(edit frame: Frame, sampler: Sampler, is_chart: Bool) {
+  berg = sampler.berg
+  pose = berg.pose()
+  for stitch in berg.ice.stitches {
+    square = pose.on_cloth(stitch)
+    (column, row) = sampler.hoop.cell_of(square)
+    is_sewn = square.x < sampler.needle_x()
+    seams = berg.seams.first_items(if is_sewn { berg.seams.size } else { berg.seams.size - 1 })
+    if seams.find_last_where(seam => seam.crosses(pose, square)) is some(seam) {
+      draw_seam_stitch(edit frame, column, row, Floss.all[seam], is_chart)
+    } else {
+      paleness = sampler.paleness(stitch)
+      mark = if square.y < 0 or not is_chart { cross } else if paleness < 1.0 { "xx" } else { "XX" }
+      frame.put(column, row, mark, ice_style(sampler, stitch, square))
+    }
+  }
+
+  needle = sampler.hoop.cell_of(Spot { x: sampler.needle_x(), y: surface_row })
+  if sampler.hoop.is_cloth(needle.0, needle.1) {
+    frame.put(needle.0, needle.1, "/", Style {
+      color: color(snow),
+      background: color(shadow),
+      bold: true,
+    })
+  }
+}
+
+fn draw_seam_stitch(edit frame: Frame, column: Int, row: Int, floss: Floss, is_chart: Bool) {
+  frame.put(column, row, if is_chart { floss.symbol } else { cross }, stitched(floss.dye, 0.68))
+}
+
+fn ice_style(sampler: Sampler, stitch: Spot, square: Spot) -> Style {
+  // Each stitch keeps a tone of its own, so that the ice can be seen to turn.
+  (x, y) = (stitch.x, stitch.y)
+  grain = F64((7 * x * x + 3 * y * y + x * y + y).floor_mod(5)) / 100.0
+  if square.y >= 0 {
+    paleness = sampler.paleness(stitch)
+    return stitched(mix(wet_ice, snow, paleness), 0.55 + 0.2 * paleness + grain)
+  }
+
+  dye = mix(wet_ice, deep_ice, F64(-square.y) / F64(sampler.hoop.size))
+  Style { color: color(dye), background: color(mix(deep_ground, dye, 4.0 * grain)), bold: true }
+}
+
+fn draw_labels(edit frame: Frame, sampler: Sampler, is_chart: Bool) {
+  size = sampler.hoop.size
+  frame.put(size - 21, 0, "Iceberg Sampler", Style { bold: true })
+  frame.put(size + 6, 0, "No. {sampler.seed}", Style {})
+  for at, floss in Floss.all[..sampler.berg.seams.size] {
+    row = title_rows + size / 2 - 5 + 2 * at
+    draw_seam_stitch(edit frame, 2 * size + 2, row, floss, is_chart)
+    frame.put(2 * size + 5, row, floss.name, Style {})
+  }
+}

@@ -1,0 +1,56 @@
+import ./hoop { Hoop }
+
+fn played(frames: Int) -> Sampler {
+  var sampler = Sampler(Hoop { size: 21 }, 1)
+  while sampler.frame < frames and sampler.mood() != :finished { sampler.advance() }
+  sampler
+}
+
+// The plain picture without its title or its key.
+fn cloth(sampler: Sampler) -> List<Text> {
+  lines(sampler, :plain)[1..].map(line => line.char_list().first_items(42).map(c => "{c}").join(""))
+}
+
+fn stitches_of(mark: Str, rows: [Text]) -> Int { rows.sum(row => row.count(mark)) }
+
+test "a new berg is white above the running stitch and blue beneath, with no seam yet" {
+  sampler = played(0)
+  rows = cloth(sampler)
+  surface = rows.find_where(row => row.contains("━━ ")) else never
+  white = stitches_of("XX", rows[..surface])
+  blue = stitches_of("××", rows[surface..])
+  expect white + blue == sampler.berg.ice.stitches.size
+  expect 7 <= 100 * white / (white + blue) <= 13
+}
+
+test "the needle sews the first seam along the surface, from left to right" {
+  half_sewn = cloth(played(20)).first_where(row => row.contains("@@")) else never
+  expect half_sewn.contains("@@/××")
+  sewn = cloth(played(50)).filter(row => row.contains("@@"))
+  expect sewn.size == 1
+  expect sewn[0].contains("━") and not sewn[0].contains("×")
+}
+
+test "the last frame shows every seam, each in a color and a symbol of its own" {
+  sampler = played(9999)
+  rows = cloth(sampler)
+  colored = lines(sampler, :true_color).join("\n")
+  for floss in Floss.all {
+    expect stitches_of(floss.symbol, rows) >= 3
+    expect colored.contains("38;2;{floss.dye.0};{floss.dye.1};{floss.dye.2}")
+  }
+
+  expect Set.of(Floss.all.map(floss => floss.dye)).size == sampler.berg.seams.size
+  expect Set.of(Floss.all.map(floss => "{floss.symbol}")).size == sampler.berg.seams.size
+  expect stitches_of("~", rows) > 10
+}
+
+test "dry ice is stitched in white, and wet ice in blue" {
+  sampler = played(0)
+  pose = sampler.berg.pose()
+  for stitch in sampler.berg.ice.stitches {
+    square = pose.on_cloth(stitch)
+    :rgb(red, _, blue) = ice_style(sampler, stitch, square).color else never
+    expect blue > 200 and (if square.y >= 0 { red > 240 } else { red < 80 })
+  }
+}
