@@ -2,6 +2,7 @@ import cli
 import io
 import terminal
 import ./hoop { Hoop, HoopSize }
+import ./player
 import ./sampler { Sampler }
 import ./screen { Screen }
 
@@ -50,14 +51,13 @@ fn main() -> u8 {
     frame_time: if Terminal.is_terminal(:output) { 1s / options.speed } else { none },
   }
 
-  if options.last { sampler.skip_to_end() }
-  if is_in_place and window is some((_, rows)) { screen.make_room(rows) }
-  output.show(sampler)
-  while sampler.mood() != :finished {
-    output.wait_for_next_frame()
-    sampler.advance()
+  if options.last {
+    sampler.skip_to_end()
     output.show(sampler)
+    return 0
   }
 
+  if is_in_place and window is some((_, rows)) { screen.make_room(rows) }
+  player.run(edit sampler, output) catch e { return io.report(1, "iceberg: {e}") }
   0
 }

@@ -43,10 +43,14 @@ test "--color colors a file" with scenarios {
   with_tool(() => expect run_command("{small} --last --color").stdout.contains("\u{1b}["))
 }
 
-test "a terminal is filled, takes about two minutes, and keeps the last frame" with scenarios {
+test "a terminal waits for Enter, plays for about two minutes, and keeps the last frame"
+    with scenarios {
   set_time_limit(120s)
   with_tool(() => {
-    process = start_command("--seed 1", piped_input: some([]), has_terminal: true)
+    process = start_command("--seed 1", has_terminal: true)
+    expect process.wait_for_exit(1h) is none
+    expect visible(process).last() == "Enter: play  r: roll  N: N frames  e: end  q: quit"
+    process.type_text("\r")
     expect process.wait_for_exit(80s) is none
     expect process.wait_for_exit(80s) == 0
     expect visible(process) == last_frame().lines().map(line => "{line.trim_end()}")
@@ -64,5 +68,36 @@ test "a hoop that can't be drawn is refused" with scenarios {
     expect cramped.wait_for_exit(1s) == 2
     expect visible(cramped)
       == ["iceberg: the hoop needs a terminal of 56 columns and 25 rows, or --last"]
+  })
+}
+
+fn frames_for(input: Str) -> Int {
+  run_command(small, input: input).stdout.count("Iceberg Sampler")
+}
+
+test "commands step, skip and quit" with scenarios {
+  with_tool(() => {
+    expect frames_for("q\n") == 1
+    expect frames_for("0\n3\n 2 \r\nQuit\n") == 6
+    expect frames_for("end\n") == 2
+    expect run_command(small, input: "5\ne").stdout.ends_with(last_frame())
+    expect run_command(small, input: "18446744073709551615\nq\n").stdout.ends_with(last_frame())
+  })
+}
+
+test "r plays until one more seam has been sewn" with scenarios {
+  with_tool(() => {
+    frame = run_command(small, input: "r\nr\nq\n").stdout.lines().last_items(frame_lines).join("\n")
+    expect frame.contains("mint") and not frame.contains("violet")
+    expect frame.contains("OOOOOO")
+  })
+}
+
+test "a line that isn't a command is reported, and changes nothing" with scenarios {
+  with_tool(() => {
+    expect run_command(small, input: concat(["melt\n-1\n", [0xff], "\nq\n"])) == CommandResult {
+      stdout: run_command(small, input: "q\n").stdout,
+      stderr: "That isn't one of the commands.\n".repeat(3),
+    }
   })
 }

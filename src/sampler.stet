@@ -62,8 +62,10 @@ pub fn Sampler.advance(edit self) {
   })
 }
 
+pub fn Sampler.is_finished(self) -> Bool { @mood() == :finished }
+
 pub fn Sampler.skip_to_end(edit self) {
-  while @mood() != :finished { @advance() }
+  while not @is_finished() { @advance() }
 }
 
 fn Sampler.melt_if_due(edit self) {

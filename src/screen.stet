@@ -1,6 +1,7 @@
 // Where the frames go. A terminal gets each one over the last, at a pace that can be watched, and
 // anything else gets them one after another.
 import colors { ColorSupport }
+import io
 import tasks
 import ./hoop { HoopSize }
 import ./picture
@@ -44,6 +45,25 @@ fn Screen.show_with(self, sampler: Sampler, caption: Str) {
     Console.print("{cursor_home}{body}{erase_rest_of_line}\n{caption}{erase_rest_of_screen}")
   } else {
     Console.print("{lines.join("\n")}\n{caption}")
+  }
+}
+
+// Asks for a command, if anyone is there to type one. It stays out of a file or a pipe.
+pub fn Screen.prompt(self, sampler: Sampler, choices: Str) {
+  if @is_in_place {
+    @show_with(sampler, choices)
+  } else if Terminal.is_terminal(:input) {
+    io.print_error(choices)
+  }
+}
+
+// In place, the message stands in for the caption long enough to be read.
+pub fn Screen.complain(self, sampler: Sampler, message: Str) {
+  if @is_in_place {
+    @show_with(sampler, message)
+    _ = tasks.sleep(1s)
+  } else {
+    io.print_error(message)
   }
 }
 
