@@ -22,7 +22,7 @@ const brass = Color.rgb(226, 196, 110)
 fn Hoop.inner_radius(self) -> F64 { F64(@size) / 2.0 - rim }
 
 // The radius of the largest berg that has room to roll.
-pub fn Hoop.berg_radius(self) -> F64 { 0.8 * @inner_radius() }
+pub fn Hoop.berg_radius(self) -> F64 { 0.83 * @inner_radius() }
 
 // The row just under the sea's surface, which is placed so that the berg's center is at the hoop's.
 fn Hoop.first_sea_row(self) -> Int { top_row + nearest(F64(@size) / 2.0 - 0.58 * @berg_radius()) }

@@ -6,7 +6,11 @@ const small = "--seed 1 --size 21"
 const frame_lines = 23
 const last_caption = "Every way it has ever floated. Yours to keep."
 
-fn with_tool(scene: fn()) { scenarios.run(main, autostart: false, scene) }
+// Each run plans a whole melt, which is slow in a test's build.
+fn with_tool(scene: fn()) {
+  set_time_limit(120s)
+  scenarios.run(main, autostart: false, scene)
+}
 
 fn last_frame() -> Text { run_command("{small} --last").stdout }
 
@@ -45,7 +49,6 @@ test "--color colors a file" with scenarios {
 
 test "a terminal waits for Enter, plays for about two minutes, and keeps the last frame"
     with scenarios {
-  set_time_limit(120s)
   with_tool(() => {
     process = start_command("--seed 1", has_terminal: true)
     expect process.wait_for_exit(1h) is none

@@ -3,15 +3,20 @@
 import random
 import ./berg { Berg }
 import ./current { Current }
+import ./hoop { Hoop }
 import ./ice { Ice, Spot, carve }
 import ./seam { Seam }
 
 pub const rolls = 5
 const least_roll = 0.8  // In radians, so just over 45 degrees.
 
-// How many drafts are kept after each roll, and how many currents are tried on them in all.
-const drafts_kept = 4
-const currents_tried = 32
+// How many drafts are kept after each roll.
+const drafts_kept = 8
+
+// How many currents are tried for each roll. Large bergs are slow to rehearse, so they get fewer.
+fn currents_tried(ice: Ice) -> Size {
+  if ice.stitches.size < 600 { 96 } else { 48 }
+}
 
 pub data Plan { ice: Ice, melt: List<Spot> }
 
@@ -21,19 +26,45 @@ type Draft { berg: Berg, melt: List<Spot> = [], drama: F64 = 0.0 }
 // One current's try at one draft's next roll.
 type Trial { draft: Size, current: Current, outcome: Draft? = none }
 
-// Now and then a berg is too steady for any current, and another is carved in its place.
-pub fn Plan.new(radius: F64, edit rng: random.Rng) -> Plan {
+// Now and then no draft will do, and another berg is carved.
+pub fn Plan.new(hoop: Hoop, edit rng: random.Rng) -> Plan {
   loop {
-    start = most_upright_berg(radius, edit rng)
-    if rehearse(start, edit rng) is some(melt) { return Plan { ice: start.ice, melt } }
+    start = most_upright_berg(hoop.berg_radius(), edit rng)
+    drafts = rehearse(start, edit rng)
+    if drafts.first_where(draft => plays_well(hoop, start, draft.melt)) is some(best) {
+      return Plan { ice: start.ice, melt: best.melt }
+    }
   }
 }
 
-// The best melt that was found, or none if nothing rolled the berg often enough.
-fn rehearse(start: Berg, edit rng: random.Rng) -> List<Spot>? {
+// Whether the berg keeps clear of the wood all through a melt, and always shows between 85% and 95%
+// of itself under the surface when it rests. In a small hoop, one row can spoil either.
+fn plays_well(hoop: Hoop, start: Berg, melt: [Spot]) -> Bool {
+  var berg = copy start, melted = 0
+  loop {
+    pose = berg.pose()
+    squares = berg.ice.stitches.map(stitch => pose.on_cloth(stitch))
+    if not squares.all(square => hoop.holds(square)) { return false }
+    if not berg.is_at_rest {
+      berg.sway()
+      continue
+    }
+
+    under = squares.count(square => square.y < 0)
+    if not (85 * squares.size <= 100 * under <= 95 * squares.size) { return false }
+    stitch = melt.get(melted) else return true
+
+    // allow(slow-guard): the berg checks every stitch for itself, which costs little beside a sway.
+    berg.unpick(stitch)
+    melted += 1
+  }
+}
+
+// The drafts that roll the berg often enough, with the best first.
+fn rehearse(start: Berg, edit rng: random.Rng) -> List<Draft> {
   var drafts: List<Draft> = [Draft { berg: start }]
   for _ in 0..rolls {
-    var trials = List.filled_by(currents_tried, index => {
+    var trials = List.filled_by(currents_tried(start.ice), index => {
       draft = index % drafts.size
       Trial { draft, current: Current.random(drafts[draft].berg, edit rng) }
     })
@@ -43,12 +74,12 @@ fn rehearse(start: Berg, edit rng: random.Rng) -> List<Spot>? {
     })
 
     drafts = trials.filter_map(trial => trial.outcome)
-    if drafts.is_empty() { return none }
+    if drafts.is_empty() { break }
     drafts.sort_by(draft => -(draft.drama + beauty(draft.berg)))
     drafts.truncate(drafts_kept)
   }
 
-  drafts[0].melt
+  drafts
 }
 
 // Carves a few bergs, and returns the one that floats with its peaks nearest to upright.
@@ -95,31 +126,54 @@ fn shows_every_seam(berg: Berg) -> Bool {
 // The marks for a roll through this many radians. Most of them are won by 75 degrees.
 fn drama(turn: F64) -> F64 { 2.0 * min(turn, 1.3) + 0.5 * min(turn, 2.4) }
 
-// The marks for how a berg looks: a stout body, with long seams that keep apart but cross.
+// The marks for how a berg looks: a stout body with a white top, and long seams that keep apart
+// but cross.
 fn beauty(berg: Berg) -> F64 {
-  center = berg.ice.center()
-  radius = berg.ice.radius()
-  points = berg.ice.stitches.map(stitch => stitch.point())
-  inner = berg.ice.stitches.keys().filter(stitch => berg.ice.exposure(stitch) <= 1)
+  pose = berg.pose()
+  squares = Set.of(berg.ice.stitches.map(stitch => pose.on_cloth(stitch)))
+  white = squares.count(square => square.y >= 0 and berg.seam_at(pose, square) is none)
+  25.0 * F64(white) / F64(squares.size)
+    - 5.0 * sprawl(berg.ice)
+    - 0.5 * outline(squares) / berg.ice.radius()
+    + seam_marks(berg)
+}
 
-  // This is 1 for a disc, and more for any other shape.
-  sprawl =
-    2.0 * points.sum(point => (point - center).length_squared()) / F64(points.size) / radius.powi(2)
-  var marks = -5.0 * sprawl
+// This is 1 for a disc, and more for any other shape.
+fn sprawl(ice: Ice) -> F64 {
+  center = ice.center()
+  spread = ice.stitches.keys().sum(stitch => (stitch.point() - center).length_squared())
+  2.0 * spread / F64(ice.stitches.size) / ice.radius().powi(2)
+}
+
+// The length of the outline, which grows with every notch and crumb.
+fn outline(squares: Set<Spot>) -> F64 {
+  right_edges = squares.count(square => not squares.has(Spot { ..square, x: square.x + 1 }))
+  top_edges = squares.count(square => not squares.has(Spot { ..square, y: square.y + 1 }))
+  F64(2 * (right_edges + top_edges))
+}
+
+fn seam_marks(berg: Berg) -> F64 {
+  stitches = berg.ice.stitches.keys()
+  inner = stitches.filter(stitch => berg.ice.exposure(stitch) <= 1)
+  radius = berg.ice.radius()
+  var marks = 0.0
   for at, seam in berg.seams {
-    length = points.count(point => seam.height_of(point).abs() < 0.5)
-    outside = points.count(point => seam.height_of(point) >= 0.5)
+    length = F64(stitches.count(stitch => is_near(seam, stitch, 0.5))) / radius
+    outside = stitches.count(stitch => seam.height_of(stitch.point()) >= 0.5)
+    depth = 10.0 * F64(outside) / F64(stitches.size)
     along = inner.filter(stitch => is_near(seam, stitch, 0.6))
     alone = along.count(stitch => berg.seams.count(other => is_near(other, stitch, 1.3)) == 1)
-    crossings = berg.seams[..at].count(other => {
-      (other.angle - seam.angle).sin().abs() > 0.4
-        and along.any(stitch => is_near(other, stitch, 0.6))
-    })
+    marks += (length * depth).sqrt() + (F64(alone) / radius).sqrt()
 
-    depth = 10.0 * F64(outside) / F64(points.size)
-    marks += (F64(length) / radius * depth).sqrt()
-      + (F64(alone) / radius).sqrt()
-      + 0.5 * F64(crossings)
+    // Seams that are within about 35 degrees of each other blur into one band.
+    for other in berg.seams[..at] {
+      likeness = (other.angle - seam.angle).cos()
+      if likeness > 0.82 {
+        marks -= 8.0 * (likeness - 0.82)
+      } else if along.any(stitch => is_near(other, stitch, 0.6)) {
+        marks += 0.5
+      }
+    }
   }
 
   marks

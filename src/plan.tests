@@ -1,8 +1,9 @@
 import ./shapes { is_one_piece }
 
 test "a plan gives five real rolls, and leaves a smaller berg that shows its seams" {
+  set_time_limit(120s)
   var rng = random.new(each(1..=3))
-  plan = Plan(each(7.7, 11.0), edit rng)
+  plan = Plan(Hoop { size: each(21, 29) }, edit rng)
   var berg = Berg(plan.ice), turns = List<F64>()
   berg.settle()
   for stitch in plan.melt {
@@ -19,4 +20,11 @@ test "a plan gives five real rolls, and leaves a smaller berg that shows its sea
   for seam in berg.seams {
     expect berg.ice.stitches.count(stitch => is_near(seam, stitch, 0.5)) >= 3
   }
+}
+
+test "a berg that's too large for its hoop doesn't play well" {
+  var rng = random.new(1)
+  start = most_upright_berg(11.0, edit rng)
+  expect plays_well(Hoop { size: 29 }, start, [])
+  expect not plays_well(Hoop { size: 21 }, start, [])
 }

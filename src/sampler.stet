@@ -33,7 +33,7 @@ pub type Sampler {
 
 pub fn Sampler.new(hoop: Hoop, seed: u32) -> Sampler {
   var rng = random.new(seed)
-  plan = Plan(hoop.berg_radius(), edit rng)
+  plan = Plan(hoop, edit rng)
   var berg = Berg(plan.ice)
   berg.settle()
   time_in_air = Map.of(in_air(berg), stitch => (stitch, paling_frames))
@@ -83,7 +83,9 @@ fn Sampler.melt_if_due(edit self) {
 
 fn Sampler.sway(edit self) {
   seams = @berg.seams.size
-  for _ in 0..ticks_per_frame { @berg.sway() }
+
+  // Time slows while the berg makes up its mind.
+  for _ in 0..(if @mood() == :thinking { 1 } else { ticks_per_frame }) { @berg.sway() }
   if @rolling_for > 0 or @tilt() > 0.5 { @rolling_for += 1 }
   if @berg.is_at_rest { @rolling_for = 0 }
   if @berg.seams.size > seams { @since_seam = 0 }
@@ -102,7 +104,10 @@ pub fn Sampler.mood(self) -> Mood {
 
   if @since_seam < paling_frames { return :resting }
   if @berg.is_at_rest and @sea.threads.size == @melt.size and @sea.is_calm() { return :finished }
-  if not @berg.is_at_rest and @since_stitch > 8 and @tilt() > 0.2 { return :thinking }
+
+  // It's still moving well after a stitch went, or it has leaned too far to rest as it was.
+  is_undecided = @since_stitch > 8 and @tilt() > 0.2
+  if not @berg.is_at_rest and (is_undecided or @tilt() > 0.4) { return :thinking }
   if @tilt() > 0.1 { :leaning } else { :melting }
 }
 

@@ -27,7 +27,7 @@ test "every frame keeps the rules" {
     expect shown.size == after.berg.ice.stitches.size
     expect shown.all(square => after.hoop.holds(square))
     if after.berg.is_at_rest {
-      expect 84 <= 100 * shown.count(square => square.y < 0) / shown.size <= 95
+      expect 85 <= 100 * shown.count(square => square.y < 0) / shown.size <= 95
     }
 
     for stitch in before.berg.ice.stitches.difference(after.berg.ice.stitches) {
@@ -48,6 +48,14 @@ test "every frame keeps the rules" {
   expect in_air(last.berg).all(stitch => last.paleness(stitch) == 1.0)
 }
 
+test "a berg whose best draft would roll into the wood stays on the cloth" {
+  set_time_limit(120s)
+  (size, seed) = each((21, 40), (23, 11))
+  _ = watch(HoopSize(size), u32(seed), (_, after) => {
+    expect squares(after).all(square => after.hoop.holds(square))
+  })
+}
+
 test "a belly comes up wet, and pales a little in each frame" {
   var wettest = 1.0
   _ = watch(21, 1, (before, after) => {
@@ -65,6 +73,7 @@ test "a belly comes up wet, and pales a little in each frame" {
 }
 
 test "the berg leans and thinks about it before every roll" {
+  set_time_limit(120s)
   var moods = List<Mood>()
   _ = watch(21, each(1, 2, 3), (_, after) => moods.push(after.mood()))
   moods.dedup()
