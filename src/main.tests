@@ -6,11 +6,7 @@ const small = "--seed 1 --size 21"
 const frame_lines = 23
 const last_caption = "Every way it has ever floated. Yours to keep."
 
-// Each run plans a whole melt, which is slow in a test's build.
-fn with_tool(scene: fn()) {
-  set_time_limit(120s)
-  scenarios.run(main, autostart: false, scene)
-}
+fn with_tool(scene: fn()) { scenarios.run(main, autostart: false, scene) }
 
 fn last_frame() -> Text { run_command("{small} --last").stdout }
 
@@ -22,6 +18,7 @@ fn visible(process: HostProcess) -> List<Text> {
 }
 
 test "a pipe gets every frame in plain lines, and --last gets the last of them" with scenarios {
+  set_time_limit(120s)
   with_tool(() => {
     all = run_command(small)
     expect all.exit_code == 0 and all.stderr == ""
@@ -35,6 +32,7 @@ test "a pipe gets every frame in plain lines, and --last gets the last of them" 
 }
 
 test "the number on a sampler stitches it again, and another number doesn't" with scenarios {
+  set_time_limit(120s)
   with_tool(() => {
     first = run_command("--size 21 --last").stdout
     seed = first.lines()[0].words().last() else never
@@ -44,11 +42,13 @@ test "the number on a sampler stitches it again, and another number doesn't" wit
 }
 
 test "--color colors a file" with scenarios {
+  set_time_limit(120s)
   with_tool(() => expect run_command("{small} --last --color").stdout.contains("\u{1b}["))
 }
 
 test "a terminal waits for Enter, plays for about two minutes, and keeps the last frame"
     with scenarios {
+  set_time_limit(120s)
   with_tool(() => {
     process = start_command("--seed 1", has_terminal: true)
     expect process.wait_for_exit(1h) is none
@@ -61,6 +61,7 @@ test "a terminal waits for Enter, plays for about two minutes, and keeps the las
 }
 
 test "a hoop that can't be drawn is refused" with scenarios {
+  set_time_limit(120s)
   with_tool(() => {
     for wrong in ["--size 20", "--size 51", "--speed 0", "--seed -1", "--seed 4294967296"] {
       result = run_command(wrong)
@@ -79,6 +80,7 @@ fn frames_for(input: Str) -> Int {
 }
 
 test "commands step, skip and quit" with scenarios {
+  set_time_limit(120s)
   with_tool(() => {
     expect frames_for("q\n") == 1
     expect frames_for("0\n3\n 2 \r\nQuit\n") == 6
@@ -89,6 +91,7 @@ test "commands step, skip and quit" with scenarios {
 }
 
 test "r plays until one more seam has been sewn" with scenarios {
+  set_time_limit(120s)
   with_tool(() => {
     frame = run_command(small, input: "r\nr\nq\n").stdout.lines().last_items(frame_lines).join("\n")
     expect frame.contains("mint") and not frame.contains("violet")
@@ -97,6 +100,7 @@ test "r plays until one more seam has been sewn" with scenarios {
 }
 
 test "a line that isn't a command is reported, and changes nothing" with scenarios {
+  set_time_limit(120s)
   with_tool(() => {
     expect run_command(small, input: concat(["melt\n-1\n", [0xff], "\nq\n"])) == CommandResult {
       stdout: run_command(small, input: "q\n").stdout,
