@@ -1,5 +1,4 @@
 // The berg's shape, as a set of square stitches. Its coordinates turn with the berg.
-import arrays
 import math { pi }
 import random
 import vectors { Vec2 }
@@ -25,6 +24,7 @@ pub fn Ice.radius(self) -> F64 { (F64(@stitches.size) / pi).sqrt() }
 
 // A spot's eight neighbors, in order around it. Those at even positions share a side with it.
 const ring = [(1, 0), (1, 1), (0, 1), (-1, 1), (-1, 0), (-1, -1), (0, -1), (1, -1)]
+const positions = [0, 1, 2, 3, 4, 5, 6, 7]
 
 fn Ice.has_neighbor(self, spot: Spot, position: Int) -> Bool {
   (across, up) = ring[position]
@@ -33,7 +33,7 @@ fn Ice.has_neighbor(self, spot: Spot, position: Int) -> Bool {
 
 // How many of a spot's eight neighbors aren't ice.
 pub fn Ice.exposure(self, spot: Spot) -> Int {
-  [0, 1, 2, 3, 4, 5, 6, 7].count(position => not @has_neighbor(spot, position))
+  positions.count(position => not @has_neighbor(spot, position))
 }
 
 // Whether a stitch is on the edge, and could go without splitting the ice. That's so when the ice
@@ -42,8 +42,8 @@ pub fn Ice.is_loose(self, spot: Spot) -> Bool {
   claim if result { @stitches.has(spot) }
 
   if [0, 2, 4, 6].all(side => @has_neighbor(spot, side)) { return false }
-  around = arrays.map([0, 1, 2, 3, 4, 5, 6, 7], position => @has_neighbor(spot, position))
-  runs = [0, 1, 2, 3, 4, 5, 6, 7].count(at => around[at] and not around[(at + 1) % 8])
+  around = positions.map(position => @has_neighbor(spot, position))
+  runs = positions.count(at => around[at] and not around[(at + 1) % 8])
   runs == 1 and @stitches.has(spot)
 }
 
