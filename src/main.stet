@@ -11,7 +11,7 @@ type Speed = Int where 1 <= it <= 1000
 // An iceberg in cross-stitch melts and rolls over, keeping every old waterline as a seam.
 data Options {
   seed: u32?,         // which sampler to stitch (default: any)
-  size: HoopSize?,    // the hoop's height in rows, from 21 to 50 (default: as large as fits)
+  size: HoopSize?,    // the hoop's height in rows (default: as large as fits)
   speed: Speed = 12,  // frames a second on a terminal
   last: Bool,         // print only the last frame
   color: Bool,        // use full color, even in a file or a pipe

@@ -16,8 +16,8 @@ type Dye = (u8, u8, u8)
 // The seams' threads, in the order that they're used. With few colors or none, each is shown by its
 // symbol, as on a cross-stitch chart.
 table Floss | dye: Dye        | symbol: Str {
-  poppy     | (255, 72, 88)   | "@@"
-  gold      | (255, 208, 56)  | "##"
+  poppy     | (255, 60, 48)   | "@@"
+  gold      | (255, 212, 24)  | "##"
   mint      | (64, 232, 160)  | "OO"
   violet    | (184, 120, 255) | "%%"
   flame     | (255, 140, 40)  | "$$"
