@@ -16,3 +16,16 @@
    the ice, and disappear only where it melts.
 5. Every freed thread joins the waves.
 6. Every sampler ends after several rolls, inside its hoop, and its last frame stays.
+
+## Other rules
+- A lean of up to 23 degrees counts as the same rest, and leaves no new seam.
+- The water only unpicks while the berg is still, and waits five seconds after each roll. Wet ice
+  takes as long to turn white, and is blue again as soon as it goes under.
+- About half of the berg is always left at the end, or more.
+- Where seams cross, the later one is on top. A thread from a seam keeps its color in the waves.
+- With 16 colors or none, each seam has a symbol, and ice in the air is `xx` until it dries to `XX`.
+- A terminal that's too small for the hoop is refused with exit code 2, except with `--last`. One
+  that doesn't give its size, or can't be drawn on, gets the frames one after another.
+- A file or a pipe gets a hoop of 34 rows, which is 80 columns wide. Prompts and complaints stay out
+  of it.
+- A line that isn't a command is reported, and the program asks again.
