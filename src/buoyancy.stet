@@ -1,5 +1,6 @@
 // Archimedes for stitches: how deep the ice floats at an angle, and which way that twists it.
-// Angles are in radians, counterclockwise.
+// Angles are in radians, counterclockwise. A stitch moves as the ice turns, but is always an
+// upright square, as it is on the cloth.
 import vectors { Vec2 }
 import ./ice { Ice }
 

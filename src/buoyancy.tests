@@ -24,28 +24,45 @@ test "ice floats, so the side that loses some underwater sinks" {
   expect trim(ice, 0.0).arm > 0.0
 }
 
-// The model grinds each stitch into 36 grains, turns them, and calls the lowest nine tenths wet.
-test "matches a model made of grains" (seed: u32, degrees: i16) {
+// The model turns the ice, makes each stitch a stack of 100 grains, and calls the lowest nine
+// tenths of those wet.
+fn expect_grains_to_agree(seed: u32, degrees: i16) {
   var rng = random.new(seed)
   ice = carve(9.0, edit rng)
   angle = F64(degrees).to_radians()
-  var grains = List<(F64, F64)>()
+  var grains = List<Vec2<F64>>()
   for spot in ice.stitches {
-    for grain in 0..36 {
-      x = F64(spot.x) + (F64(grain % 6) - 2.5) / 6.0
-      y = F64(spot.y) + (F64(grain / 6) - 2.5) / 6.0
-      grains.push((x * angle.cos() - y * angle.sin(), x * angle.sin() + y * angle.cos()))
-    }
+    x = F64(spot.x) * angle.cos() - F64(spot.y) * angle.sin()
+    y = F64(spot.x) * angle.sin() + F64(spot.y) * angle.cos()
+    for grain in 0..100 { grains.push(Vec2 { x, y: y + (F64(grain) - 49.5) / 100.0 }) }
   }
 
-  grains.sort_by(grain => (grain.1, grain.0.abs()))
-  wet = grains[..grains.size * 9 / 10]
-  across =
-    wet.sum(grain => grain.0) / F64(wet.size) - grains.sum(grain => grain.0) / F64(grains.size)
-  down = grains.sum(grain => grain.1) / F64(grains.size) - wet.sum(grain => grain.1) / F64(wet.size)
+  grains.sort_by(grain => grain.y)
+  wet = grains.size * 9 / 10
+  level = grains[wet].y
+
+  // At a right angle, a whole row of grains lies on the surface, and each is equally wet.
+  below = grains.filter(grain => grain.y < level - 1e-9)
+  awash = grains.filter(grain => grain.y.is_near(level, 1e-9))
+  buoyancy = (middle(below) * F64(below.size) + middle(awash) * F64(wet - below.size)) / F64(wet)
+  offset = (buoyancy - middle(grains)) / ice.radius()
 
   found = trim(ice, angle)
-  expect found.level.is_near(grains[wet.size].1, 0.1)
-  expect found.arm.is_near(across / ice.radius(), 0.001)
-  expect found.energy.is_near(down / ice.radius(), 0.001)
+  expect found.level.is_near(level, 0.03)
+  expect found.arm.is_near(offset.x, 0.0003)
+  expect found.energy.is_near(-offset.y, 0.0003)
+}
+
+fn middle(grains: [Vec2<F64>]) -> Vec2<F64> {
+  Vec2 { x: grains.sum(grain => grain.x), y: grains.sum(grain => grain.y) } / F64(grains.size)
+}
+
+test "matches a model made of grains" (seed: u32, degrees: i16) {
+  expect_grains_to_agree(seed, degrees)
+}
+
+test "matches the model where 36 grains were too few" { expect_grains_to_agree(1881042768, 5608) }
+
+test "matches the model when whole rows or diagonals lie level" {
+  expect_grains_to_agree(each(0, 1, 2), each(0, 45, 90, 180, 270, 6750, -12287))
 }
