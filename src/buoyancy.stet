@@ -28,7 +28,7 @@ fn waterline(bottoms: [Height]) -> Level {
   var low: Level = Int(bottoms.min() else never)
   var high: Level = Int(bottoms.max() else never) + stitch_height
   while high - low > 1 {
-    invariant low < high
+    // The sea covers too little at `low`, and enough at `high`.
     invariant 10 * sunk(bottoms, low) < 9 * 1024 * bottoms.size <= 10 * sunk(bottoms, high)
 
     middle = low + (high - low) / 2
