@@ -1,0 +1,36 @@
+             Iceberg Sampler  ╾─█══█─┨  No. 1
+                        ▄▄▄▄████████████▄▄▄▄                        
+                   ▄▄███▀▀▀              ▀▀▀███▄▄                   
+               ▄▄██▀▀      +                   ▀▀██▄▄               
+             ▄██▀            XX        ·           ▀██▄             
+          ▄▄█▀    ·        XXXXXX               +     ▀█▄▄          
+         ██▀               XXXXXXXX         ·           ▀██         
+       ▄█▀   +         · XXXXXXXXXX          XX           ▀█▄       
+     ▄██                 XXXXXXXXXXXX      XXXXXX      ·    ██▄     
+    ▄█▀          XXXX  XXXXXXXXXXXXXXXXXX  XXXXXXXX          ▀█▄    
+   ▄█▀ ━━ ━━ ━━×××××× ━××××××××××××××××××××××××××××××━ ━━ ━━ ━▀█▄   
+  ▄█▀        ××××××××××××××××××××××××××××××××××××××××××        ▀█▄  
+  ██         ××××××××××××××××××××××××××××××××××××××××××         ██  
+ ██          ××××××××××××××××××××××××××××××××××××××××××          ██   @@ poppy
+ █▀        ××××××××××××××××××××××××××××××××××××××××××××××        ▀█ 
+██         ××××××××××××××××××××××××××××××××××××××××××××××         ██
+██       ××××××××××××××××××××××××××××××××××××××××××××××××         ██
+██       ××××××××××××××××××××××××××××××××××××××××××××××××××       ██
+██       ××××××××××××××××××××××××××××××××××××××××××××××××××       ██
+██       ××××××××××××××××××××××××××××××××××××××××××××××××××       ██
+██       ××××××××××××××××××××××××××××××××××××××××××××××××××       ██
+ █▄      ××××××××××××××××××××××××××××××××××××××××××××××××        ▄█ 
+ ██      ××××××××××××××××××××××××××××××××××××××××××××××××        ██ 
+  ██       ××××××××××××××××××××××××××××××××××××××××××××         ██  
+  ▀█▄      ××××××××××××××××××××××××××××××××××××××××××××        ▄█▀  
+   ▀█▄       ××××××××××××××××××××××××××××××××××××××××         ▄█▀   
+    ▀█▄          ××××××××××××××××××××××××××××××××            ▄█▀    
+     ▀██             ××××××××××××××××××××××××××             ██▀     
+       ▀█▄               ××××××××××××××××××××             ▄█▀       
+         ██▄               ××××××××××××××××             ▄██         
+          ▀▀█▄                 ××××××                 ▄█▀▀          
+             ▀██▄                                  ▄██▀             
+               ▀▀██▄▄                          ▄▄██▀▀               
+                   ▀▀███▄▄▄              ▄▄▄███▀▀                   
+                        ▀▀▀▀████████████▀▀▀▀                        
+It rests, and the sea sews a seam.

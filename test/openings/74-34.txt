@@ -1,0 +1,36 @@
+             Iceberg Sampler  ╾─█══█─┨  No. 74
+                        ▄▄▄▄████████████▄▄▄▄                        
+                   ▄▄███▀▀▀              ▀▀▀███▄▄                   
+               ▄▄██▀▀      +                   ▀▀██▄▄               
+             ▄██▀            XXXX      ·           ▀██▄             
+          ▄▄█▀    ·        XXXXXXXX             +     ▀█▄▄          
+         ██▀               XXXXXXXX         ·           ▀██         
+       ▄█▀   +         · XXXXXXXXXXXX      XXXX           ▀█▄       
+     ▄██         XXXX  XXXXXXXXXXXXXXXX  XXXXXXXXXX    ·    ██▄     
+    ▄█▀        XXXXXXXXXXXXXXXXXXXXXXXXXXXXXXXXXXXXXX        ▀█▄    
+   ▄█▀ ━━ ━━ ××××××××××××××××××××××××××××××××××××××××━ ━━ ━━ ━▀█▄   
+  ▄█▀        ××××××××××××××××××××××××××××××××××××××××××        ▀█▄  
+  ██         ××××××××××××××××××××××××××××××××××××××××××         ██  
+ ██        ××××××××××××××××××××××××××××××××××××××××××××××        ██   @@ poppy
+ █▀        ××××××××××××××××××××××××××××××××××××××××××××××        ▀█ 
+██       ××××××××××××××××××××××××××××××××××××××××××××××××         ██
+██       ××××××××××××××××××××××××××××××××××××××××××××××××××       ██
+██       ××××××××××××××××××××××××××××××××××××××××××××××××××       ██
+██       ××××××××××××××××××××××××××××××××××××××××××××××××××       ██
+██       ××××××××××××××××××××××××××××××××××××××××××××××××××       ██
+██       ××××××××××××××××××××××××××××××××××××××××××××××××××       ██
+ █▄        ××××××××××××××××××××××××××××××××××××××××××××××        ▄█ 
+ ██        ××××××××××××××××××××××××××××××××××××××××××××××        ██ 
+  ██       ××××××××××××××××××××××××××××××××××××××××××××         ██  
+  ▀█▄        ××××××××××××××××××××××××××××××××××××××××          ▄█▀  
+   ▀█▄         ××××××××××××××××××××××××××××××××××××           ▄█▀   
+    ▀█▄                ××××××××××××××××××××××××××            ▄█▀    
+     ▀██                   ××××××××××××××××××               ██▀     
+       ▀█▄                   ××××××××××××××               ▄█▀       
+         ██▄                   ××××××××××               ▄██         
+          ▀▀█▄                     ××                 ▄█▀▀          
+             ▀██▄                                  ▄██▀             
+               ▀▀██▄▄                          ▄▄██▀▀               
+                   ▀▀███▄▄▄              ▄▄▄███▀▀                   
+                        ▀▀▀▀████████████▀▀▀▀                        
+It rests, and the sea sews a seam.
