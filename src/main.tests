@@ -1,6 +1,7 @@
 // These tests run the real main on a simulated machine.
 import extra/tui
 import server/scenarios { CommandResult, HostProcess, run_command, start_command }
+import /test/printed
 
 const small = "--seed 1 --size 21"
 const frame_lines = 23
@@ -107,4 +108,19 @@ test "a line that isn't a command is reported, and changes nothing" with scenari
       stderr: "That isn't one of the commands.\n".repeat(3),
     }
   })
+}
+
+fn fault_in(seed: Int, size: Int) -> Text? {
+  printed.fault(size, run_command("--seed {seed} --size {size}").stdout)
+}
+
+test "no stitch comes away from the berg as it turns" with scenarios {
+  set_time_limit(240s)
+  (seed, size) = each((6, 26), (74, 34))
+  with_tool(() => expect fault_in(seed, size) == none)
+}
+
+test "no hole opens in the berg as it turns" with scenarios {
+  set_time_limit(240s)
+  with_tool(() => expect fault_in(1, 34) == none)
 }
