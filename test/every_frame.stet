@@ -1,0 +1,25 @@
+// Plays samplers of many numbers and sizes with the built program, and reads every frame back.
+import cores
+import exec
+import random
+import ./printed
+
+// Each size, and how many numbers are drawn for it. Small hoops are the quickest to plan.
+const draws = [(21, 16), (22, 6), (24, 4), (27, 4), (31, 2), (34, 2), (41, 1), (50, 1)]
+
+fn report(size: Int, seed: Int) -> Text? {
+  program = Env.get("PROGRAM") else panic("stet test --scripts names the program")
+  output = exec.output("{program} --seed {seed} --size {size}", timeout: 120s)
+  "--seed {seed} --size {size}: {try printed.fault(size, output)}"
+}
+
+fn main() -> u8 {
+  var rng = random.new(1), samplers = List<(Int, Int)>()
+  for (size, count) in draws {
+    for _ in 0..count { samplers.push((size, rng.below(1 << 32))) }
+  }
+
+  faults = cores.map(samplers, ((size, seed)) => report(size, seed)).filter_map(fault => fault)
+  for fault in faults { Console.print(fault) }
+  if faults.is_empty() { 0 } else { 1 }
+}
