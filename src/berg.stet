@@ -26,7 +26,7 @@ pub type Berg {
   pub readonly spin: F64 = 0.0,
   pub readonly is_at_rest: Bool = false,
   pub readonly seams: List<Seam> = [],  // The oldest comes first.
-  shown_angle: F64 = 0.0,
+  pub readonly shown_angle: F64 = 0.0,
 }
   claim if @is_at_rest { is_balanced(@ice, @angle) and @spin == 0.0 }
   claim if @is_at_rest {

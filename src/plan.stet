@@ -5,6 +5,7 @@ import ./berg { Berg }
 import ./current { Current }
 import ./hoop { Hoop }
 import ./ice { Ice, Spot, carve }
+import ./patch { is_solid }
 import ./seam { Seam }
 
 pub const rolls = 5
@@ -29,39 +30,40 @@ type Trial { draft: Size, current: Current, outcome: Draft? = none }
 // Now and then no draft will do, and another berg is carved.
 pub fn Plan.new(hoop: Hoop, edit rng: random.Rng) -> Plan {
   loop {
-    start = most_upright_berg(hoop.berg_radius(), edit rng)
-    drafts = rehearse(start, edit rng)
-    if drafts.first_where(draft => plays_well(hoop, start, draft.melt)) is some(best) {
-      return Plan { ice: start.ice, melt: best.melt }
-    }
+    var start = most_upright_berg(hoop.berg_radius(), edit rng)
+    if not settles_well(hoop, edit start) { continue }
+    drafts = rehearse(hoop, start, edit rng)
+    if drafts.first() is some(best) { return Plan { ice: start.ice, melt: best.melt } }
   }
 }
 
-// Whether the berg keeps clear of the wood all through a melt, and always shows between 85% and 95%
-// of itself under the surface when it rests. In a small hoop, one row can spoil either.
-fn plays_well(hoop: Hoop, start: Berg, melt: [Spot]) -> Bool {
-  var berg = copy start, melted = 0
-  loop {
-    pose = berg.pose()
-    squares = berg.ice.stitches.map(stitch => pose.on_cloth(stitch))
-    if not squares.all(square => hoop.holds(square)) { return false }
-    if not berg.is_at_rest {
-      berg.sway()
-      continue
-    }
-
-    under = squares.count(square => square.y < 0)
-    if not (85 * squares.size <= 100 * under <= 95 * squares.size) { return false }
-    stitch = melt.get(melted) else return true
-
-    // allow(slow-guard): the berg checks every stitch for itself, which costs little beside a sway.
-    berg.unpick(stitch)
-    melted += 1
+// Lets the berg come to rest, and returns whether it looks right all the way and then shows between
+// 85% and 95% of itself under the surface. In a small hoop, one row can spoil that.
+//
+// Every frame that's played shows a berg that has been through here.
+fn settles_well(hoop: Hoop, edit berg: Berg) -> Bool {
+  if not looks_right(hoop, berg) { return false }
+  while not berg.is_at_rest {
+    shown = berg.shown_angle
+    berg.sway()
+    if berg.shown_angle != shown and not looks_right(hoop, berg) { return false }
   }
+
+  pose = berg.pose()
+  stitches = berg.ice.stitches
+  under = stitches.count(stitch => pose.on_cloth(stitch).y < 0)
+  85 * stitches.size <= 100 * under <= 95 * stitches.size
+}
+
+// Whether the berg, as it's drawn now, is clear of the wood and in one piece with no holes.
+fn looks_right(hoop: Hoop, berg: Berg) -> Bool {
+  pose = berg.pose()
+  squares = berg.ice.stitches.map(stitch => pose.on_cloth(stitch))
+  squares.all(square => hoop.holds(square)) and is_solid(squares)
 }
 
 // The drafts that roll the berg often enough, with the best first.
-fn rehearse(start: Berg, edit rng: random.Rng) -> List<Draft> {
+fn rehearse(hoop: Hoop, start: Berg, edit rng: random.Rng) -> List<Draft> {
   var drafts: List<Draft> = [Draft { berg: start }]
   for _ in 0..rolls {
     var trials = List.filled_by(currents_tried(start.ice), index => {
@@ -70,7 +72,7 @@ fn rehearse(start: Berg, edit rng: random.Rng) -> List<Draft> {
     })
 
     trials.parallel_each((_, edit trial) => {
-      trial.outcome = drafts[trial.draft].after_roll(trial.current)
+      trial.outcome = drafts[trial.draft].after_roll(hoop, trial.current)
     })
 
     drafts = trials.filter_map(trial => trial.outcome)
@@ -94,8 +96,8 @@ fn most_upright_berg(radius: F64, edit rng: random.Rng) -> Berg {
 }
 
 // Lets a current work until the berg rests in a new position. Returns none if it only slumps there,
-// if a seam is lost, or if half of the original ice goes first.
-fn Draft.after_roll(self, current: Current) -> Draft? {
+// if it looks wrong on the way, if a seam is lost, or if half of the original ice goes first.
+fn Draft.after_roll(self, hoop: Hoop, current: Current) -> Draft? {
   var next = copy self
   while next.melt.size < next.berg.ice.stitches.size {
     stitch = try current.next_stitch(next.berg)
@@ -103,7 +105,7 @@ fn Draft.after_roll(self, current: Current) -> Draft? {
 
     // allow(slow-guard): the berg checks every stitch for itself, which costs little beside a sway.
     next.berg.unpick(stitch)
-    next.berg.settle()
+    if not settles_well(hoop, edit next.berg) { return none }
     next.melt.push(stitch)
     if next.berg.seams.size > @berg.seams.size {
       turn = (next.berg.angle - leaning).abs()

@@ -22,9 +22,9 @@ test "a plan gives five real rolls, and leaves a smaller berg that shows its sea
   }
 }
 
-test "a berg that's too large for its hoop doesn't play well" {
+test "a berg that's too large for its hoop doesn't settle well" {
   var rng = random.new(1)
-  start = most_upright_berg(11.0, edit rng)
-  expect plays_well(Hoop { size: 29 }, start, [])
-  expect not plays_well(Hoop { size: 21 }, start, [])
+  var start = most_upright_berg(11.0, edit rng)
+  expect settles_well(Hoop { size: 29 }, edit start)
+  expect not settles_well(Hoop { size: 21 }, edit start)
 }

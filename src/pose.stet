@@ -10,7 +10,8 @@ pub const surface_row = -1
 const slope_unit = 4096
 
 // A rotation, as some quarter turns and then three shears. Each shear slides whole rows or columns,
-// so stitches never collide or leave holes, as they would if each were turned and then rounded.
+// so stitches never collide, as they would if each were turned and then rounded. Neighbors can
+// still land two squares apart, so a plan has to keep clear of the poses that tear its berg.
 type Turn { quarters: Int, row_slope: Int, column_slope: Int }
 
 fn Turn.by(angle: F64) -> Turn {

@@ -2,7 +2,7 @@
 // program, so it judges only what a viewer sees.
 
 // A square of the cloth, counted from the top left.
-type Square = (Int, Int)
+pub type Square = (Int, Int)
 
 type Frame { ice: List<Square> }
 
@@ -40,7 +40,7 @@ pub fn fault(size: Int, output: Str) -> Text? {
 }
 
 // The squares that aren't ice, out to a margin beyond the hoop.
-fn around(size: Int, ice: [Square]) -> List<Square> {
+pub fn around(size: Int, ice: [Square]) -> List<Square> {
   covered = Set.of(ice)
   var bare = List<Square>()
   for y in -1..=size {
@@ -53,7 +53,7 @@ fn around(size: Int, ice: [Square]) -> List<Square> {
 }
 
 // Whether some squares are all joined by their sides or corners.
-fn is_joined(squares: [Square]) -> Bool {
+pub fn is_joined(squares: [Square]) -> Bool {
   var unreached = Set.of(squares[1..]), waiting: List<Square> = [squares[0]]
   while waiting.pop() is some((x, y)) {
     for down in -1..=1 {
