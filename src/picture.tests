@@ -54,3 +54,14 @@ test "dry ice is stitched in white, and wet ice in blue" {
     expect blue > 200 and (if square.y >= 0 { red > 240 } else { red < 80 })
   }
 }
+
+test "a seam that has been sewn stays in sight as the berg turns" {
+  set_time_limit(120s)
+  var sampler = Sampler(Hoop { size: 21 }, 24)
+  while not sampler.is_finished() {
+    sampler.advance()
+    rows = cloth(sampler)
+    sewn = sampler.berg.seams.size - if sampler.needle_x() < 10 { 1 } else { 0 }
+    for floss in Floss.all[..sewn] { expect stitches_of(floss.symbol, rows) >= 3 }
+  }
+}
