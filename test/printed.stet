@@ -4,7 +4,14 @@
 // A square of the cloth, counted from the top left.
 pub type Square = (Int, Int)
 
-type Frame { ice: List<Square> }
+const seam_symbols: List<Char> = ['@', '#', 'O', '%', '$', '&']
+
+type Frame {
+  ice: List<Square>,
+  // How many stitches show of each seam that's in the key.
+  seams: List<Int>,
+  caption: Text,
+}
 
 // The frames in the output for a hoop of this size. Each has a title, the hoop and a caption.
 fn frames(size: Int, output: Str) -> List<Frame> {
@@ -12,28 +19,52 @@ fn frames(size: Int, output: Str) -> List<Frame> {
 }
 
 fn read_frame(size: Int, lines: [Str]) -> Frame {
-  var ice = List<Square>()
+  var ice = List<Square>(), stitches = List.filled(seam_symbols.size, 0), keys = 0
   for y, line in lines[1..=size] {
     cells = line.char_list()
+    if cells.size > 2 * size + 5 { keys += 1 }
 
     // The needle may cover a stitch's left half, so it's the right half that's read.
     for column in 2 - size % 2..2 * size by 2 {
-      if cells[column] is '×' | 'x' | 'X' | '@' | '#' | 'O' | '%' | '$' | '&' {
-        ice.push((column / 2, y))
-      }
+      mark = cells[column]
+      if mark is ' ' { continue }
+      seam = seam_symbols.find(mark)
+      if mark is '×' | 'x' | 'X' or seam is not none { ice.push((column / 2, y)) }
+      if seam is some(at) and cells[column - 1] == mark { stitches[at] += 1 }
     }
   }
 
-  Frame { ice }
+  Frame { ice, seams: stitches[..keys], caption: lines[size + 1] }
 }
 
 // The first thing that's wrong with a whole sampler, if anything is.
 pub fn fault(size: Int, output: Str) -> Text? {
   all = frames(size, output)
+  tear(size, all) else lost_seam(all)
+}
+
+fn tear(size: Int, all: [Frame]) -> Text? {
   for number, frame in all {
     if number > 0 and frame.ice == all[number - 1].ice { continue }
     if not is_joined(frame.ice) { return "the berg is in pieces in frame {number}" }
     if not is_joined(around(size, frame.ice)) { return "the berg has a hole in frame {number}" }
+  }
+
+  none
+}
+
+// A seam is in the key from the start of the rest in which it's sewn. It counts as sewn once it has
+// shown three stitches, or once that rest is over.
+fn lost_seam(all: [Frame]) -> Text? {
+  var sewn = 0
+  for number, frame in all {
+    if frame.seams.all(stitches => stitches >= 3) or not frame.caption.starts_with("It rests") {
+      sewn = frame.seams.size
+    }
+
+    if frame.seams[..sewn].find_where(stitches => stitches < 3) is some(seam) {
+      return "seam {seam + 1} shows {frame.seams[seam]} stitches in frame {number}"
+    }
   }
 
   none
