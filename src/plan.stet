@@ -44,9 +44,10 @@ pub fn Plan.new(hoop: Hoop, edit rng: random.Rng) -> Plan {
 fn settles_well(hoop: Hoop, edit berg: Berg) -> Bool {
   if not looks_right(hoop, berg) { return false }
   while not berg.is_at_rest {
-    shown = berg.shown_angle
+    before = (berg.shown_angle, berg.seams.size)
     berg.sway()
-    if berg.shown_angle != shown and not looks_right(hoop, berg) { return false }
+    is_redrawn = (berg.shown_angle, berg.seams.size) != before
+    if is_redrawn and not looks_right(hoop, berg) { return false }
   }
 
   pose = berg.pose()
@@ -55,11 +56,13 @@ fn settles_well(hoop: Hoop, edit berg: Berg) -> Bool {
   85 * stitches.size <= 100 * under <= 95 * stitches.size
 }
 
-// Whether the berg, as it's drawn now, is clear of the wood and in one piece with no holes.
+// Whether the berg, as it's drawn now, is clear of the wood, is one piece with no holes, and shows
+// at least three stitches of every seam. The needle can't hide one of those, since it only passes
+// over the row that the new seam covers.
 fn looks_right(hoop: Hoop, berg: Berg) -> Bool {
   pose = berg.pose()
   squares = berg.ice.stitches.map(stitch => pose.on_cloth(stitch))
-  squares.all(square => hoop.holds(square)) and is_solid(squares)
+  squares.all(square => hoop.holds(square)) and is_solid(squares) and shortest_seam(berg) >= 3
 }
 
 // The drafts that roll the berg often enough, with the best first.
@@ -96,7 +99,7 @@ fn most_upright_berg(radius: F64, edit rng: random.Rng) -> Berg {
 }
 
 // Lets a current work until the berg rests in a new position. Returns none if it only slumps there,
-// if it looks wrong on the way, if a seam is lost, or if half of the original ice goes first.
+// if it looks wrong on the way, or if half of the original ice goes first.
 fn Draft.after_roll(self, hoop: Hoop, current: Current) -> Draft? {
   var next = copy self
   while next.melt.size < next.berg.ice.stitches.size {
@@ -109,7 +112,7 @@ fn Draft.after_roll(self, hoop: Hoop, current: Current) -> Draft? {
     next.melt.push(stitch)
     if next.berg.seams.size > @berg.seams.size {
       turn = (next.berg.angle - leaning).abs()
-      if turn < least_roll or not shows_every_seam(next.berg) { return none }
+      if turn < least_roll { return none }
       next.drama += drama(turn)
       return next
     }
@@ -118,11 +121,12 @@ fn Draft.after_roll(self, hoop: Hoop, current: Current) -> Draft? {
   none
 }
 
-// Whether each seam has at least three stitches on the cloth that no later seam covers.
-fn shows_every_seam(berg: Berg) -> Bool {
+// The fewest stitches that any seam has on the cloth, apart from those that a later seam covers.
+fn shortest_seam(berg: Berg) -> Int {
   pose = berg.pose()
   on_top = berg.ice.stitches.keys().filter_map(stitch => berg.seam_at(pose, pose.on_cloth(stitch)))
-  List.filled_by(berg.seams.size, at => on_top.count(top => top == at)).all(count => count >= 3)
+  lengths = List.filled_by(berg.seams.size, at => on_top.count(top => top == at))
+  lengths.min() else panic("a berg that has rested has a seam")
 }
 
 // The marks for a roll through this many radians. Most of them are won by 75 degrees.
