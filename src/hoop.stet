@@ -50,7 +50,7 @@ pub fn Hoop.cloth_color(self, row: Int) -> Color {
 fn Hoop.distance(self, column: Int, row: Int, half: Int) -> F64 {
   across = F64(column - @size) + 0.5
   down = F64(2 * (row - top_row) + half - @size) + 0.5
-  across.hypot(down) / 2.0
+  (across * across + down * down).sqrt() / 2.0
 }
 
 // Draws the wood in half blocks, which make a rounder ring than whole cells would.

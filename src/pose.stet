@@ -2,6 +2,7 @@
 // x = 0 is under the berg's center, rows from y = 0 up are air, and the rest are sea.
 import math { pi }
 import vectors { Vec2 }
+import ./buoyancy { skyward }
 import ./ice { Ice, Spot, nearest }
 
 // The first row that's underwater, along which the sea's surface is stitched.
@@ -41,13 +42,18 @@ fn slide(slope: Int, distance: Int) -> Int {
   (slope * distance + slope_unit / 2).floor_div(slope_unit)
 }
 
-pub type Pose { pub readonly angle: F64, turn: Turn, origin: Spot }
+pub type Pose {
+  pub readonly angle: F64,
+  pub readonly up: Vec2<F64>,  // The direction of the sky, in the ice's own coordinates.
+  turn: Turn,
+  origin: Spot,
+}
 
 pub fn Pose.new(ice: Ice, angle: F64) -> Pose {
   turn = Turn.by(angle)
   x = nearest(ice.center().rotate(Vec2 { x: angle.cos(), y: angle.sin() }).x)
   y = first_dry_row(ice.stitches.map(spot => turn.apply(spot).y))
-  Pose { angle, turn, origin: Spot { x, y } }
+  Pose { angle, up: skyward(angle), turn, origin: Spot { x, y } }
 }
 
 // The square of the cloth that holds a stitch of the ice.
@@ -62,7 +68,7 @@ pub proof fn stitches_never_collide(pose: Pose, one: Spot, other: Spot) {
 
 // The exact point of the ice that's at the middle of a square of the cloth.
 pub fn Pose.in_ice(self, square: Spot) -> Vec2<F64> {
-  (square.point() + @origin.point()).rotate(Vec2 { x: @angle.cos(), y: -@angle.sin() })
+  (square.point() + @origin.point()).rotate(Vec2 { x: @up.y, y: -@up.x })
 }
 
 // How far the stitches below a row are from being nine tenths of them all, in tenths of a stitch.

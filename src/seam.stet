@@ -1,7 +1,6 @@
 // An old waterline. It's a straight line in the ice's own coordinates, so it turns with the ice,
 // and shows wherever there's still ice along it.
 import vectors { Vec2 }
-import ./buoyancy { skyward }
 import ./ice { Spot }
 import ./pose { Pose, surface_row }
 
@@ -9,7 +8,7 @@ pub type Seam { pub readonly angle: F64, up: Vec2<F64>, level: F64 }
 
 // The seam that the sea's surface would leave on ice in this pose.
 pub fn Seam.new(pose: Pose) -> Seam {
-  up = skyward(pose.angle)
+  up = pose.up
   Seam { angle: pose.angle, up, level: pose.in_ice(Spot { x: 0, y: surface_row }).dot(up) }
 }
 
@@ -19,7 +18,7 @@ pub fn Seam.height_of(self, point: Vec2<F64>) -> F64 { point.dot(@up) - @level }
 // Whether the seam runs through a square of the cloth. A steep seam takes one square in each row,
 // and a shallow one takes one in each column, so it's always thin and unbroken.
 pub fn Seam.crosses(self, pose: Pose, square: Spot) -> Bool {
-  slant = pose.angle - @angle
-  half_width = max(slant.sin().abs(), slant.cos().abs()) / 2.0
+  // These are the sine and the cosine of the seam's slant.
+  half_width = max(pose.up.cross(@up).abs(), pose.up.dot(@up).abs()) / 2.0
   -half_width <= @height_of(pose.in_ice(square)) < half_width
 }
