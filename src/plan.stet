@@ -80,7 +80,7 @@ fn rehearse(hoop: Hoop, start: Berg, edit rng: random.Rng) -> List<Draft> {
 
     drafts = trials.filter_map(trial => trial.outcome)
     if drafts.is_empty() { break }
-    drafts.sort_by(draft => -(draft.drama + beauty(draft.berg)))
+    drafts.sort_by(draft => -(draft.drama + beauty(draft.berg) + draft.prospects()))
     drafts.truncate(drafts_kept)
   }
 
@@ -127,6 +127,15 @@ fn shortest_seam(berg: Berg) -> Int {
   on_top = berg.ice.stitches.keys().filter_map(stitch => berg.seam_at(pose, pose.on_cloth(stitch)))
   lengths = List.filled_by(berg.seams.size, at => on_top.count(top => top == at))
   lengths.min() else panic("a berg that has rested has a seam")
+}
+
+// The marks for leaving room for more rolls, which a small berg soon runs out of. They go to a
+// draft whose shortest seam can spare a few stitches, and that hasn't melted more than its rolls'
+// share.
+fn Draft.prospects(self) -> F64 {
+  spent = F64(2 * @melt.size) / F64(@melt.size + @berg.ice.stitches.size)
+  share = F64(@berg.seams.size - 1) / F64(rolls)
+  F64(min(shortest_seam(@berg), 7)) - 30.0 * max(spent - share, 0.0)
 }
 
 // The marks for a roll through this many radians. Most of them are won by 75 degrees.

@@ -28,3 +28,12 @@ test "a berg that's too large for its hoop doesn't settle well" {
   expect settles_well(Hoop { size: 29 }, edit start)
   expect not settles_well(Hoop { size: 21 }, edit start)
 }
+
+// These numbers ran out of ice or of seam when the drafts were chosen only for drama and beauty.
+test "the smallest berg has enough left for its last rolls, so that no other has to be carved" {
+  set_time_limit(120s)
+  hoop = Hoop { size: 21 }
+  var rng = random.new(each(39, 50, 53))
+  start = most_upright_berg(hoop.berg_radius(), edit rng)
+  expect not rehearse(hoop, start, edit rng).is_empty()
+}
