@@ -82,3 +82,13 @@ test "the berg leans and thinks about it before every roll" {
     if mood == :rolling { expect moods[at - 2..at] == [Mood.leaning, :thinking] }
   }
 }
+
+test "a lean that swings far and comes back isn't played as a sixth roll" {
+  set_time_limit(120s)
+  var rolls = 0
+  _ = watch(21, 42, (before, after) => {
+    if after.mood() == :rolling and before.mood() != :rolling { rolls += 1 }
+  })
+
+  expect rolls == 5
+}
