@@ -1,4 +1,5 @@
 // Plays samplers of many numbers and sizes with the built program, and reads every frame back.
+// An argument makes it play that many times as many.
 import cores
 import exec
 import random
@@ -14,9 +15,10 @@ fn report(size: Int, seed: Int) -> Text? {
 }
 
 fn main() -> u8 {
+  times = if Env.args() is [word] { word.to_int() else panic("not a number") } else { 1 }
   var rng = random.new(1), samplers = List<(Int, Int)>()
   for (size, count) in draws {
-    for _ in 0..count { samplers.push((size, rng.below(1 << 32))) }
+    for _ in 0..count * times { samplers.push((size, rng.below(1 << 32))) }
   }
 
   faults = cores.map(samplers, ((size, seed)) => report(size, seed)).filter_map(fault => fault)

@@ -40,7 +40,7 @@ fn read_frame(size: Int, lines: [Str]) -> Frame {
 // The first thing that's wrong with a whole sampler, if anything is.
 pub fn fault(size: Int, output: Str) -> Text? {
   all = frames(size, output)
-  tear(size, all) else lost_seam(all)
+  tear(size, all) else lost_seam(all) else false_roll(all)
 }
 
 fn tear(size: Int, all: [Frame]) -> Text? {
@@ -68,6 +68,15 @@ fn lost_seam(all: [Frame]) -> Text? {
   }
 
   none
+}
+
+// There are six seams, and each but the first comes after just one "Over it goes!".
+fn false_roll(all: [Frame]) -> Text? {
+  var story = all.map(frame => (frame.caption == "Over it goes!", frame.seams.size))
+  story.dedup()
+  rolls = story.filter(((is_rolling, _)) => is_rolling).map(((_, seams)) => seams)
+  if rolls == [1, 2, 3, 4, 5] and story.last() == (false, 6) { return none }
+  "it goes over when it has {rolls} seams"
 }
 
 // The squares that aren't ice, out to a margin beyond the hoop.
