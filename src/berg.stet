@@ -79,6 +79,15 @@ fn is_new_position(seams: [Seam], angle: F64) -> Bool {
   (angle - latest.angle).abs() > greatest_lean
 }
 
+// How far the berg has turned from its latest waterline, in radians.
+pub fn Berg.tilt(self) -> F64 {
+  latest = @seams.last() else panic("a berg that has rested has a seam")
+  (@angle - latest.angle).abs()
+}
+
+// Whether the berg has tilted so far that a viewer is told of a roll.
+pub fn Berg.is_going_over(self) -> Bool { @tilt() > 0.5 }
+
 // Lets time pass until the berg is at rest, which the drag always brings about.
 pub fn Berg.settle(edit self) {
   while not @is_at_rest { @sway() }

@@ -37,19 +37,24 @@ pub fn Plan.new(hoop: Hoop, edit rng: random.Rng) -> Plan {
   }
 }
 
-// Lets the berg come to rest, and returns whether it looks right all the way and then shows between
-// 85% and 95% of itself under the surface. In a small hoop, one row can spoil that.
+// Lets the berg come to rest, and returns whether that's fit to play. It has to look right all the
+// way, gain a seam if and only if it's seen to go over, and then show between 85% and 95% of itself
+// under the surface. In a small hoop, one row can spoil that.
 //
 // Every frame that's played shows a berg that has been through here.
 fn settles_well(hoop: Hoop, edit berg: Berg) -> Bool {
   if not looks_right(hoop, berg) { return false }
+  seams = berg.seams.size
+  var went_over = false
   while not berg.is_at_rest {
     before = (berg.shown_angle, berg.seams.size)
     berg.sway()
     is_redrawn = (berg.shown_angle, berg.seams.size) != before
     if is_redrawn and not looks_right(hoop, berg) { return false }
+    if berg.is_going_over() { went_over = true }
   }
 
+  if went_over != (berg.seams.size > seams) { return false }
   pose = berg.pose()
   stitches = berg.ice.stitches
   under = stitches.count(stitch => pose.on_cloth(stitch).y < 0)

@@ -86,15 +86,9 @@ fn Sampler.sway(edit self) {
 
   // Time slows while the berg makes up its mind.
   for _ in 0..(if @mood() == :thinking { 1 } else { ticks_per_frame }) { @berg.sway() }
-  if @rolling_for > 0 or @tilt() > 0.5 { @rolling_for += 1 }
+  if @rolling_for > 0 or @berg.is_going_over() { @rolling_for += 1 }
   if @berg.is_at_rest { @rolling_for = 0 }
   if @berg.seams.size > seams { @since_seam = 0 }
-}
-
-// How far the berg has turned from its latest waterline, in radians.
-fn Sampler.tilt(self) -> F64 {
-  latest = @berg.seams.last() else panic("a berg that has rested has a seam")
-  (@berg.angle - latest.angle).abs()
 }
 
 pub fn Sampler.mood(self) -> Mood {
@@ -106,9 +100,9 @@ pub fn Sampler.mood(self) -> Mood {
   if @berg.is_at_rest and @sea.threads.size == @melt.size and @sea.is_calm() { return :finished }
 
   // It's still moving well after a stitch went, or it has leaned too far to rest as it was.
-  is_undecided = @since_stitch > 8 and @tilt() > 0.2
-  if not @berg.is_at_rest and (is_undecided or @tilt() > 0.4) { return :thinking }
-  if @tilt() > 0.1 { :leaning } else { :melting }
+  is_undecided = @since_stitch > 8 and @berg.tilt() > 0.2
+  if not @berg.is_at_rest and (is_undecided or @berg.tilt() > 0.4) { return :thinking }
+  if @berg.tilt() > 0.1 { :leaning } else { :melting }
 }
 
 // From 0 for a stitch that's wet through, to 1 for one that has turned white.
