@@ -1,24 +1,27 @@
 # Notes
 
 ## Open questions
-- The spec asks for a program that "reads and prints whole lines", but not what it reads. Here it
-  reads one command a line, to play, step or stop, and plays to the end if there's no input.
-- A waterline with nine tenths below it always passes nearer the rim than the middle. So the seams
-  cross each other around the berg, and its heart stays blue. Seams through the middle would need a
-  berg that floats higher, and the nine tenths was taken to matter more.
+None.
 
 ## Rules that must always hold
 1. The berg turns only when its shape has put it off balance, and a balanced berg stays put.
 2. At rest, about nine tenths of the berg lies underwater.
-3. The water unpicks one stitch at a time, from the underwater edge. The berg stays in one piece,
-   and turning never gains or loses a stitch.
-4. Wherever the berg has rested, the waterline leaves a seam in a new color. Old seams turn with
-   the ice, and disappear only where it melts.
-5. Every freed thread joins the waves.
-6. Every sampler ends after several rolls, inside its hoop, and its last frame stays.
+3. The water unpicks one stitch at a time, from the underwater edge. Turning never adds or removes
+   a printed stitch.
+4. In every frame, still or turning, the printed berg is one piece with no holes. Each stitch is
+   joined to all the others, and each other square to the outside, by sides or corners.
+5. Wherever the berg has rested, the waterline leaves a seam in a new color. Old seams turn with
+   the ice, and disappear only where it melts, apart from the few stitches that a new slant costs.
+6. A seam that has been sewn shows at least three stitches in every later frame.
+7. Every freed thread joins the waves.
+8. Every sampler ends after five rolls and six seams, inside its hoop, and its last frame stays.
 
 ## Other rules
 - A lean of up to 23 degrees counts as the same rest, and leaves no new seam.
+- "Over it goes!" is said once for each roll, and never for a lean that comes back.
+- Seams cross around the berg and its heart stays blue, since nine tenths underwater matters more
+  than seams through the middle.
+- Four samplers keep their first frames: 6 at size 26, 74 and 1 at size 34, and 24 at size 21.
 - The water only unpicks while the berg is still, and waits five seconds after each roll. Wet ice
   takes as long to turn white, and is blue again as soon as it goes under.
 - About half of the berg is always left at the end, or more.
