@@ -33,12 +33,21 @@ pub type Berg {
     @seams.last() is some(seam) and not ((@angle - seam.angle).abs() > 0.4)
   }
 
-spec fn is_balanced(ice: Ice, angle: F64) -> Bool { trim(ice, angle).arm.abs() < 0.001 }
+  // The picture is never more than three degrees from the way that the berg floats.
+  claim not ((@angle - @shown_angle).abs() > 0.05)
+
+spec fn twist(ice: Ice, angle: F64) -> F64 { trim(ice, angle).arm }
+
+spec fn is_balanced(ice: Ice, angle: F64) -> Bool { twist(ice, angle).abs() < 0.001 }
 
 // Puts ice in the water upright. It may have to sway before it comes to rest.
 pub fn Berg.new(take ice: Ice) -> Berg { Berg { ice } }
 
-pub fn Berg.pose(self) -> Pose { Pose(@ice, @shown_angle) }
+pub fn Berg.pose(self) -> Pose {
+  claim identical(result.angle, @shown_angle)
+
+  Pose(@ice, @shown_angle)
+}
 
 // Which seam shows on a square of the cloth. Where seams cross, the later one is on top.
 pub fn Berg.seam_at(self, pose: Pose, square: Spot) -> Int? {
@@ -55,6 +64,21 @@ pub fn Berg.sway(edit self) {
   claim if old @spin == 0.0 and is_balanced(@ice, old @angle) {
     @is_at_rest and identical(@angle, old @angle)
   }
+
+  // It turns by its spin, which only the drag and the twist can change.
+  claim if @is_at_rest {
+    identical(@angle, old @angle)
+  } else {
+    identical(@spin, 0.96 * old @spin + 0.25 * twist(@ice, old @angle))
+      and identical(@angle, old @angle + @spin)
+  }
+
+  // It never sets off, speeds up or turns back, unless it's twisted that way.
+  claim if @spin > 0.0 and @spin > old @spin { twist(@ice, old @angle) > 0.0 }
+  claim if @spin < 0.0 and @spin < old @spin { twist(@ice, old @angle) < 0.0 }
+
+  // The picture only ever turns to catch up with the berg.
+  claim identical(@shown_angle, old @shown_angle) or identical(@shown_angle, @angle)
 
   if @is_at_rest { return }
   arm = trim(@ice, @angle).arm
@@ -112,7 +136,7 @@ pub fn Berg.unpick(edit self, stitch: Spot) {
   }
 
   claim identical(@angle, old @angle) and @spin == 0.0
-  claim identical(@seams, old @seams)
+  claim identical(@shown_angle, old @shown_angle) and identical(@seams, old @seams)
 
   @is_at_rest = false
   @ice.remove(stitch)

@@ -48,6 +48,8 @@ pub type Pose {
   turn: Turn,
   origin: Spot,
 }
+  // The stitches and the seams are turned by the same angle.
+  claim @turn == Turn.by(@angle) and identical(@up, skyward(@angle))
 
 pub fn Pose.new(ice: Ice, angle: F64) -> Pose {
   turn = Turn.by(angle)

@@ -52,6 +52,16 @@ pub fn Sampler.advance(edit self) {
   claim @berg.ice.stitches.size + @sea.threads.size
     == (old @berg).ice.stitches.size + (old @sea).threads.size
 
+  // The berg doesn't turn while it rests, or melt while it moves.
+  claim if (old @berg).is_at_rest {
+    identical((@berg.angle, @berg.shown_angle), ((old @berg).angle, (old @berg).shown_angle))
+  } else {
+    identical(@berg.ice, (old @berg).ice)
+  }
+
+  // It keeps every seam that it had.
+  claim identical(@berg.seams.first_items((old @berg).seams.size), (old @berg).seams[..])
+
   @frame += 1
   @since_seam += 1
   @since_stitch += 1
