@@ -2,7 +2,7 @@
 // its own balance can turn it.
 import ./buoyancy { trim }
 import ./ice { Ice, Spot }
-import ./pose { Pose, surface_row }
+import ./pose { Pose, shows_nine_tenths, surface_row }
 import ./seam { Seam }
 
 // In each tick, the spin gains this many radians for each radius of arm, and keeps this share of
@@ -45,6 +45,7 @@ pub fn Berg.new(take ice: Ice) -> Berg { Berg { ice } }
 
 pub fn Berg.pose(self) -> Pose {
   claim identical(result.angle, @shown_angle)
+  claim shows_nine_tenths(result, @ice)
 
   Pose(@ice, @shown_angle)
 }

@@ -52,14 +52,28 @@ pub type Pose {
   claim @turn == Turn.by(@angle) and identical(@up, skyward(@angle))
 
 pub fn Pose.new(ice: Ice, angle: F64) -> Pose {
+  claim shows_nine_tenths(result, ice)
+
   turn = Turn.by(angle)
   x = nearest(ice.center().rotate(Vec2 { x: angle.cos(), y: angle.sin() }).x)
-  y = first_dry_row(ice.stitches.map(spot => turn.apply(spot).y))
-  Pose { angle, up: skyward(angle), turn, origin: Spot { x, y } }
+  rows = ice.stitches.map(spot => turn.apply(spot).y)
+  y = first_dry_row(rows)
+  pose = Pose { angle, up: skyward(angle), turn, origin: Spot { x, y } }
+  spec drawn = ice.stitches.keys().map(stitch => row_of(pose, stitch))
+  prove every at in 0..rows.size { drawn[at] == rows[at] - y }
+  prove every other: Row { miss(drawn, 0) <= miss(drawn, other.y) } by {
+    miss_moves_with_the_rows(rows, drawn, y, 0)
+    miss_moves_with_the_rows(rows, drawn, y, other.y)
+    prove miss(rows, y) <= miss(rows, Row { y: other.y + y }.y)
+  }
+
+  pose
 }
 
 // The square of the cloth that holds a stitch of the ice.
 pub fn Pose.on_cloth(self, stitch: Spot) -> Spot {
+  claim result.y == row_of(self, stitch)
+
   turned = @turn.apply(stitch)
   Spot { x: turned.x - @origin.x, y: turned.y - @origin.y }
 }
@@ -73,23 +87,39 @@ pub fn Pose.in_ice(self, square: Spot) -> Vec2<F64> {
   (square.point() + @origin.point()).rotate(Vec2 { x: @up.y, y: -@up.x })
 }
 
+// Any row at all, even one that an Int can't hold.
+spec data Row { y: Int }
+
+// Whether no other row for the sea would put nearer to nine tenths of the drawn stitches under it.
+pub spec fn shows_nine_tenths(pose: Pose, ice: Ice) -> Bool {
+  rows = ice.stitches.keys().map(stitch => row_of(pose, stitch))
+  every other: Row { miss(rows, surface_row + 1) <= miss(rows, other.y) }
+}
+
+spec fn row_of(pose: Pose, stitch: Spot) -> Int { pose.turn.apply(stitch).y - pose.origin.y }
+
 // How far the stitches below a row are from being nine tenths of them all, in tenths of a stitch.
 spec fn miss(rows: [Int], dry: Int) -> Int {
   (10 * rows.count(row => row < dry) - 9 * rows.size).abs()
 }
 
+proof fn miss_moves_with_the_rows(rows: [Int], lowered: [Int], drop: Int, dry: Int) {
+  require lowered.size == rows.size, every at in 0..rows.size { lowered[at] == rows[at] - drop }
+  claim miss(lowered, dry) == miss(rows, dry + drop)
+}
+
 // Given the row of each stitch, returns the row below which the sea should stand.
 fn first_dry_row(rows: [Int]) -> Int {
   require not rows.is_empty()
-  claim every other: Int { miss(rows, result) <= miss(rows, other) }
+  claim every other: Row { miss(rows, result) <= miss(rows, other.y) }
 
   lowest = rows.min() else never
   highest = rows.max() else never
   var best = lowest, least_miss = 9 * rows.size
   for dry in lowest + 1..highest + 2 {
     invariant least_miss == miss(rows, best)
-    invariant every other: Int {
-      if other < dry { least_miss <= miss(rows, other) }
+    invariant every other: Row {
+      if other.y < dry { least_miss <= miss(rows, other.y) }
     }
 
     off_by = (10 * rows.count(row => row < dry) - 9 * rows.size).abs()
