@@ -3,7 +3,7 @@
 import ./buoyancy { trim }
 import ./ice { Ice, Spot }
 import ./pose { Pose, shows_nine_tenths, surface_row }
-import ./seam { Seam }
+import ./seam { Seam, on_top }
 
 // In each tick, the spin gains this many radians for each radius of arm, and keeps this share of
 // what it had.
@@ -50,10 +50,8 @@ pub fn Berg.pose(self) -> Pose {
   Pose(@ice, @shown_angle)
 }
 
-// Which seam shows on a square of the cloth. Where seams cross, the later one is on top.
-pub fn Berg.seam_at(self, pose: Pose, square: Spot) -> Int? {
-  @seams.find_last_where(seam => seam.crosses(pose, square))
-}
+// Which seam shows on a square of the cloth, once they've all been sewn.
+pub fn Berg.seam_at(self, pose: Pose, square: Spot) -> Int? { on_top(@seams, pose, square) }
 
 // Lets one tick of time pass. If the berg comes to rest in a new position, it gains a seam.
 pub fn Berg.sway(edit self) {
@@ -61,6 +59,7 @@ pub fn Berg.sway(edit self) {
   claim (old @seams).size <= @seams.size <= (old @seams).size + 1
   claim identical(@seams[..(old @seams).size], (old @seams)[..])
   claim @is_at_rest or @seams.size == (old @seams).size
+  claim if @seams.size > (old @seams).size { identical(@seams[@seams.size - 1], Seam(@pose())) }
   claim if old @is_at_rest { identical(self, old self) }
   claim if old @spin == 0.0 and is_balanced(@ice, old @angle) {
     @is_at_rest and identical(@angle, old @angle)

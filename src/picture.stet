@@ -129,9 +129,7 @@ fn draw_berg(edit frame: Frame, sampler: Sampler, is_chart: Bool) {
   for stitch in berg.ice.stitches {
     square = pose.on_cloth(stitch)
     (column, row) = sampler.hoop.cell_of(square)
-    is_sewn = square.x < sampler.needle_x()
-    seams = berg.seams.first_items(if is_sewn { berg.seams.size } else { berg.seams.size - 1 })
-    if seams.find_last_where(seam => seam.crosses(pose, square)) is some(seam) {
+    if sampler.seam_at(pose, square) is some(seam) {
       draw_seam_stitch(edit frame, column, row, Floss.all[seam], is_chart)
     } else {
       paleness = sampler.paleness(stitch)

@@ -65,3 +65,20 @@ test "a seam that has been sewn stays in sight as the berg turns" {
     for floss in Floss.all[..sewn] { expect stitches_of(floss.symbol, rows) >= 3 }
   }
 }
+
+test "once the needle has passed, each stitch is printed with the seam that the planner counted" {
+  set_time_limit(120s)
+  var sampler = Sampler(Hoop { size: 21 }, 3)
+  while not sampler.is_finished() {
+    sampler.advance()
+    if sampler.needle_x() < 10 { continue }
+    cells = lines(sampler, :plain).map(line => line.char_list())
+    pose = sampler.berg.pose()
+    for square in sampler.berg.ice.stitches.map(stitch => pose.on_cloth(stitch)) {
+      (column, row) = sampler.hoop.cell_of(square)
+      mark = "{cells[row][column]}{cells[row][column + 1]}"
+      expect Floss.all.find_where(floss => floss.symbol == mark)
+        == sampler.berg.seam_at(pose, square)
+    }
+  }
+}

@@ -4,7 +4,9 @@ import ./berg { Berg }
 import ./hoop { Hoop }
 import ./ice { Spot }
 import ./plan { Plan }
+import ./pose { Pose }
 import ./sea { Sea }
+import ./seam { on_top }
 
 const ticks_per_frame = 2
 
@@ -30,6 +32,8 @@ pub type Sampler {
   since_stitch: Int = 0,
   rolling_for: Int = 0,
 }
+  // The berg rests until its latest seam has been sewn.
+  claim @berg.is_at_rest or @since_seam >= paling_frames
 
 pub fn Sampler.new(hoop: Hoop, seed: u32) -> Sampler {
   var rng = random.new(seed)
@@ -123,3 +127,14 @@ pub fn Sampler.paleness(self, stitch: Spot) -> F64 {
 // The x of the needle that sews the latest seam from left to right. It starts and ends well clear
 // of the berg, and the seam only shows behind it.
 pub fn Sampler.needle_x(self) -> Int { @hoop.size * (@since_seam - 20) / 40 }
+
+// Which seam shows on a square in this frame.
+pub fn Sampler.seam_at(self, pose: Pose, square: Spot) -> Int? {
+  // It's the one that the planner counted, unless the needle has yet to sew that.
+  claim result == @berg.seam_at(pose, square)
+    or (square.x >= @needle_x() and @berg.seam_at(pose, square) == @berg.seams.size - 1)
+  claim if not @berg.is_at_rest and square.x < @hoop.size { result == @berg.seam_at(pose, square) }
+
+  if square.x < @needle_x() { return @berg.seam_at(pose, square) }
+  on_top(@berg.seams.first_items(@berg.seams.size - 1), pose, square)
+}

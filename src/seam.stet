@@ -22,3 +22,15 @@ pub fn Seam.crosses(self, pose: Pose, square: Spot) -> Bool {
   half_width = max(pose.up.cross(@up).abs(), pose.up.dot(@up).abs()) / 2.0
   -half_width <= @height_of(pose.in_ice(square)) < half_width
 }
+
+// Which seam shows on a square, given the oldest first. Where seams cross, the later one is on top.
+pub fn on_top(seams: [Seam], pose: Pose, square: Spot) -> Int? {
+  claim if result is some(top) { 0 <= top < seams.size and seams[top].crosses(pose, square) }
+
+  // Only a later seam can hide one.
+  claim every at, seam in seams {
+    if seam.crosses(pose, square) { result is some(top) and top >= at }
+  }
+
+  seams.find_last_where(seam => seam.crosses(pose, square))
+}

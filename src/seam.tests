@@ -24,6 +24,32 @@ test "an old seam stays with the stitches that it was sewn on" (seed: u32, from:
   }
 }
 
+// The stitches of a row don't stay in a straight line as they turn, but the seam does. So it's this
+// that a viewer could see it shift from.
+test "at any slant, a seam is within a square of the row that it was sewn on" (
+  seed: u32,
+  from: i16,
+  to: i16,
+) {
+  var rng = random.new(seed)
+  ice = carve(7.0 + 13.0 * rng.float(), edit rng)
+  before = Pose(ice, F64(from).to_radians())
+  after = Pose(ice, F64(to).to_radians())
+
+  // The row is followed past the edge of the ice, since a seam may gain a stitch there.
+  var row = List<Spot>()
+  for x in -25..=25 {
+    for y in -25..=25 {
+      if before.on_cloth(Spot { x, y }).y == surface_row { row.push(after.on_cloth(Spot { x, y })) }
+    }
+  }
+
+  for square in ice.stitches.map(stitch => after.on_cloth(stitch)) {
+    if not Seam(before).crosses(after, square) { continue }
+    expect row.any(sewn => (sewn.x - square.x).abs() <= 1 and (sewn.y - square.y).abs() <= 1)
+  }
+}
+
 test "a seam has no gaps and no lumps at any slant" (seed: u32, degrees: i16) {
   var rng = random.new(seed)
   ice = carve(12.0, edit rng)
