@@ -1,53 +1,25 @@
-// Reads a sampler back from the plain text that the program prints. It shares no code with the
-// program, so it judges only what a viewer sees.
-
-// A square of the cloth, counted from the top left.
-pub type Square = (Int, Int)
-
-const seam_symbols: List<Char> = ['@', '#', 'O', '%', '$', '&']
-
-type Frame {
-  ice: List<Square>,
-  // How many stitches show of each seam that's in the key.
-  seams: List<Int>,
-  caption: Text,
-}
-
-// The frames in the output for a hoop of this size. Each has a title, the hoop and a caption.
-fn frames(size: Int, output: Str) -> List<Frame> {
-  output.lines().chunks(size + 2).map(lines => read_frame(size, lines))
-}
-
-fn read_frame(size: Int, lines: [Str]) -> Frame {
-  var ice = List<Square>(), stitches = List.filled(seam_symbols.size, 0), keys = 0
-  for y, line in lines[1..=size] {
-    cells = line.char_list()
-    if cells.size > 2 * size + 5 { keys += 1 }
-
-    // The needle may cover a stitch's left half, so it's the right half that's read.
-    for column in 2 - size % 2..2 * size by 2 {
-      mark = cells[column]
-      if mark is ' ' { continue }
-      seam = seam_symbols.find(mark)
-      if mark is '×' | 'x' | 'X' or seam is not none { ice.push((column / 2, y)) }
-      if seam is some(at) and cells[column - 1] == mark { stitches[at] += 1 }
-    }
-  }
-
-  Frame { ice, seams: stitches[..keys], caption: lines[size + 1] }
-}
+// Judges a sampler by the text that the program prints. It shares no code with the program, so it
+// knows only what a viewer sees.
+import ./frames { Frame, Square }
+import ./melting { broken_rest, wrong_depth, wrong_melt }
 
 // The first thing that's wrong with a whole sampler, if anything is.
 pub fn fault(size: Int, output: Str) -> Text? {
-  all = frames(size, output)
-  tear(size, all) else lost_seam(all) else false_roll(all)
+  all = frames.read_all(size, output)
+  tear(size, all)
+    else lost_seam(all)
+    else false_roll(all)
+    else wrong_melt(all)
+    else wrong_depth(all)
+    else broken_rest(all)
 }
 
 fn tear(size: Int, all: [Frame]) -> Text? {
   for number, frame in all {
-    if number > 0 and frame.ice == all[number - 1].ice { continue }
-    if not is_joined(frame.ice) { return "the berg is in pieces in frame {number}" }
-    if not is_joined(around(size, frame.ice)) { return "the berg has a hole in frame {number}" }
+    ice = frame.ice.keys()
+    if number > 0 and ice == all[number - 1].ice.keys() { continue }
+    if not is_joined(ice) { return "the berg is in pieces in frame {number}" }
+    if not is_joined(around(size, ice)) { return "the berg has a hole in frame {number}" }
   }
 
   none

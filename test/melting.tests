@@ -1,0 +1,25 @@
+import ./sketches { sketch }
+
+fn whole() -> Frame { sketch([".x.", "xxx", "xxx", "xxx"]) }
+
+fn fault_after(rows: [Str]) -> Text? { wrong_melt([whole(), sketch(rows)]) }
+
+test fault_after {
+  [".x.", "xxx", "xxx", ".xx"]     => none
+  ["..x.", ".xxx", ".xxx", "..xx"] => none
+  ["...", "xxx", "xxx", "xxx"]     => "a stitch melts in the air in frame 1"
+  [".x.", "xxx", "x.x", "xxx"]     => "a stitch melts inside the berg in frame 1"
+  [".x.", "xxx", "xxx", ".x."]     => "frame 1 isn't the one before it less a stitch"
+  ["xx.", "xxx", "xxx", "xxx"]     => "frame 1 isn't the one before it less a stitch"
+  ["x..", "xxx", "xxx", ".xx"]     => "frame 1 isn't the one before it less a stitch"
+}
+
+expect wrong_melt(["xxxx", "xxx", "xx", "x"].map(row => sketch(["", row])))
+  == "over half has melted in frame 3"
+
+expect wrong_depth([whole()]) == none
+expect wrong_depth([sketch(["xx.", "xxx", "xxx", "xxx"])]) is not none
+expect wrong_depth([sketch(["...", "xxx", "xxx", "xxx"])]) is not none
+
+expect broken_rest(List.filled(59, whole()) + [sketch(["x"])]) is not none
+expect broken_rest(List.filled(60, whole()) + [sketch(["x"])]) == none
