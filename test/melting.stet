@@ -2,15 +2,19 @@
 import ./frames { Frame, Square }
 
 // Five seconds, at the usual speed.
-const rest_frames = 60
+pub const rest_frames = 60
 
-// The stitch that went from one frame to the next, if that's all that happened to the berg. It may
-// have shifted by a square, to stay in the middle and nine tenths under.
+// The stitch that went from one frame to the next, if that's all that happened to the berg and its
+// seams. It may have shifted by a square, to stay in the middle and nine tenths under.
 pub fn melted(before: Frame, after: Frame) -> Square? {
   if after.ice.size != before.ice.size - 1 { return none }
   for across in [0, -1, 1] {
     for down in [0, -1, 1] {
-      gone = before.ice.keys().filter(((x, y)) => not after.ice.has((x + across, y + down)))
+      gone = before.ice.filter_map(((x, y), seam) => {
+        is_kept = after.ice.get((x + across, y + down)) is some(now) and now == seam
+        if is_kept { none } else { some((x, y)) }
+      })
+
       if gone is [square] { return square }
     }
   }

@@ -12,6 +12,7 @@ test fault_after {
   [".x.", "xxx", "xxx", ".x."]     => "frame 1 isn't the one before it less a stitch"
   ["xx.", "xxx", "xxx", "xxx"]     => "frame 1 isn't the one before it less a stitch"
   ["x..", "xxx", "xxx", ".xx"]     => "frame 1 isn't the one before it less a stitch"
+  [".x.", "xx0", "xxx", ".xx"]     => "frame 1 isn't the one before it less a stitch"
 }
 
 expect wrong_melt(["xxxx", "xxx", "xx", "x"].map(row => sketch(["", row])))

@@ -2,6 +2,7 @@
 // knows only what a viewer sees.
 import ./frames { Frame, Square }
 import ./melting { broken_rest, wrong_depth, wrong_melt }
+import ./seams { slipped_seam, wrong_sewing }
 
 // The first thing that's wrong with a whole sampler, if anything is.
 pub fn fault(size: Int, output: Str) -> Text? {
@@ -12,6 +13,8 @@ pub fn fault(size: Int, output: Str) -> Text? {
     else wrong_melt(all)
     else wrong_depth(all)
     else broken_rest(all)
+    else wrong_sewing(all)
+    else slipped_seam(all)
 }
 
 fn tear(size: Int, all: [Frame]) -> Text? {
