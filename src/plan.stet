@@ -6,7 +6,8 @@ import ./current { Current }
 import ./hoop { Hoop }
 import ./ice { Ice, Spot, carve }
 import ./patch { is_solid }
-import ./seam { Seam }
+import ./pose { Pose }
+import ./seam { Seam, on_top }
 
 pub const rolls = 5
 const least_roll = 0.8  // In radians, so just over 45 degrees.
@@ -43,31 +44,53 @@ pub fn Plan.new(hoop: Hoop, edit rng: random.Rng) -> Plan {
 //
 // Every frame that's played shows a berg that has been through here.
 fn settles_well(hoop: Hoop, edit berg: Berg) -> Bool {
-  if not looks_right(hoop, berg) { return false }
   seams = berg.seams.size
+  before = inspect(hoop, berg.ice, berg.shown_angle, berg.seams) else return false
   var went_over = false
   while not berg.is_at_rest {
-    before = (berg.shown_angle, berg.seams.size)
+    shown_angle = berg.shown_angle
     berg.sway()
-    is_redrawn = (berg.shown_angle, berg.seams.size) != before
-    if is_redrawn and not looks_right(hoop, berg) { return false }
     if berg.is_going_over() { went_over = true }
+    if berg.shown_angle == shown_angle { continue }
+
+    // A new seam doesn't show until the needle comes.
+    after = inspect(hoop, berg.ice, berg.shown_angle, berg.seams[..seams]) else return false
+    if not keeps_lengths(before, after) { return false }
   }
 
   if went_over != (berg.seams.size > seams) { return false }
+  if went_over and inspect(hoop, berg.ice, berg.shown_angle, berg.seams) is none { return false }
   pose = berg.pose()
   stitches = berg.ice.stitches
   under = stitches.count(stitch => pose.on_cloth(stitch).y < 0)
   85 * stitches.size <= 100 * under <= 95 * stitches.size
 }
 
-// Whether the berg, as it's drawn now, is clear of the wood, is one piece with no holes, and shows
-// at least three stitches of every seam. The needle can't hide one of those, since it only passes
-// over the row that the new seam covers.
-fn looks_right(hoop: Hoop, berg: Berg) -> Bool {
-  pose = berg.pose()
-  squares = berg.ice.stitches.map(stitch => pose.on_cloth(stitch))
-  squares.all(square => hoop.holds(square)) and is_solid(squares) and shortest_seam(berg) >= 3
+// Returns the length of each seam in a picture, or none if it doesn't look right. The berg has to
+// be clear of the wood, be one piece with no holes, and show at least three stitches of every seam.
+// The needle can't hide one of those, since it only passes over the row that the new seam covers.
+fn inspect(hoop: Hoop, ice: Ice, angle: F64, seams: [Seam]) -> List<Int>? {
+  pose = Pose(ice, angle)
+  squares = ice.stitches.map(stitch => pose.on_cloth(stitch))
+  if not (squares.all(square => hoop.holds(square)) and is_solid(squares)) { return none }
+  lengths = seam_lengths(seams, pose, squares)
+  if lengths.all(length => length >= 3) { lengths } else { none }
+}
+
+// How many of some squares each seam shows on.
+fn seam_lengths(seams: [Seam], pose: Pose, squares: [Spot]) -> List<Int> {
+  shown = squares.filter_map(square => on_top(seams, pose, square))
+  List.filled_by(seams.size, at => shown.count(top => top == at))
+}
+
+// Whether each seam is about as long as it was before the berg turned. A diagonal takes three
+// tenths fewer stitches than a level line, and a ragged edge may make a difference of four more.
+fn keeps_lengths(before: [Int], after: [Int]) -> Bool {
+  for at, length in after {
+    if 10 * (min(length, before[at]) + 4) < 7 * max(length, before[at]) { return false }
+  }
+
+  true
 }
 
 // The drafts that roll the berg often enough, with the best first.
@@ -129,8 +152,7 @@ fn Draft.after_roll(self, hoop: Hoop, current: Current) -> Draft? {
 // The fewest stitches that any seam has on the cloth, apart from those that a later seam covers.
 fn shortest_seam(berg: Berg) -> Int {
   pose = berg.pose()
-  on_top = berg.ice.stitches.keys().filter_map(stitch => berg.seam_at(pose, pose.on_cloth(stitch)))
-  lengths = List.filled_by(berg.seams.size, at => on_top.count(top => top == at))
+  lengths = seam_lengths(berg.seams, pose, berg.ice.stitches.map(stitch => pose.on_cloth(stitch)))
   lengths.min() else panic("a berg that has rested has a seam")
 }
 

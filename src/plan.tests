@@ -37,3 +37,10 @@ test "the smallest berg has enough left for its last rolls, so that no other has
   start = most_upright_berg(hoop.berg_radius(), edit rng)
   expect not rehearse(hoop, start, edit rng).is_empty()
 }
+
+test keeps_lengths {
+  [3, 26], [3, 15]  => true
+  [3, 26], [3, 14]  => false
+  [3, 26], [10, 26] => true
+  [3, 26], [11, 26] => false
+}
