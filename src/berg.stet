@@ -50,6 +50,12 @@ pub fn Berg.pose(self) -> Pose {
   Pose(@ice, @shown_angle)
 }
 
+// The squares of the cloth that it covers.
+pub fn Berg.squares(self) -> List<Spot> {
+  pose = @pose()
+  @ice.stitches.map(stitch => pose.on_cloth(stitch))
+}
+
 // Which seam shows on a square of the cloth, once they've all been sewn.
 pub fn Berg.seam_at(self, pose: Pose, square: Spot) -> Int? { on_top(@seams, pose, square) }
 

@@ -124,3 +124,13 @@ test "no hole opens in the berg as it turns" with scenarios {
   set_time_limit(240s)
   with_tool(() => expect fault_in(1, 34) == none)
 }
+
+// Four of this one's 37 threads once ended up behind the berg.
+test "the last frame shows every freed thread, in its seam's color" with scenarios {
+  set_time_limit(240s)
+  with_tool(() => {
+    sampler = "--seed 4005368139 --size 21"
+    last = run_command("{sampler} --last --color").stdout
+    expect printed.fault_with_colors(21, run_command(sampler).stdout, last) == none
+  })
+}

@@ -1,5 +1,6 @@
-// Rehearses many currents, and keeps those that make the best sampler. A plan is only some ice and
-// the order in which it melts. The berg does its own rolling when that's played.
+// Rehearses many currents, and keeps those that make the best sampler. A plan is only some ice, the
+// order in which it melts, and a sea with room for it. The berg does its own rolling when that's
+// played.
 import random
 import ./berg { Berg }
 import ./current { Current }
@@ -7,6 +8,7 @@ import ./hoop { Hoop }
 import ./ice { Ice, Spot, carve }
 import ./patch { is_solid }
 import ./pose { Pose }
+import ./sea { Sea }
 import ./seam { Seam, on_top }
 
 pub const rolls = 5
@@ -20,7 +22,7 @@ fn currents_tried(ice: Ice) -> Size {
   if ice.stitches.size < 600 { 96 } else { 48 }
 }
 
-pub data Plan { ice: Ice, melt: List<Spot> }
+pub data Plan { ice: Ice, melt: List<Spot>, sea: Sea }
 
 // A plan so far, with the berg that it leaves and the marks that its rolls have earned.
 type Draft { berg: Berg, melt: List<Spot> = [], drama: F64 = 0.0 }
@@ -33,8 +35,10 @@ pub fn Plan.new(hoop: Hoop, edit rng: random.Rng) -> Plan {
   loop {
     var start = most_upright_berg(hoop.berg_radius(), edit rng)
     if not settles_well(hoop, edit start) { continue }
-    drafts = rehearse(hoop, start, edit rng)
-    if drafts.first() is some(best) { return Plan { ice: start.ice, melt: best.melt } }
+    for draft in rehearse(hoop, start, edit rng) {
+      sea = Sea(hoop, draft.berg.squares())
+      if sea.room() >= draft.melt.size { return Plan { ice: start.ice, melt: draft.melt, sea } }
+    }
   }
 }
 

@@ -41,7 +41,7 @@ pub fn Sampler.new(hoop: Hoop, seed: u32) -> Sampler {
   var berg = Berg(plan.ice)
   berg.settle()
   time_in_air = Map.of(in_air(berg), stitch => (stitch, paling_frames))
-  Sampler { hoop, seed, berg, sea: Sea(hoop), melt: plan.melt, time_in_air }
+  Sampler { hoop, seed, berg, sea: plan.sea, melt: plan.melt, time_in_air }
 }
 
 fn in_air(berg: Berg) -> List<Spot> {
@@ -87,8 +87,7 @@ fn Sampler.melt_if_due(edit self) {
   if @since_seam < paling_frames or @since_stitch < melting_frames / @melt.size { return }
   pose = @berg.pose()
   square = pose.on_cloth(stitch)
-  squares = @berg.ice.stitches.map(each => pose.on_cloth(each))
-  @sea.release(square, @berg.seam_at(pose, square), squares)
+  @sea.release(square, @berg.seam_at(pose, square), @berg.squares())
 
   // allow(slow-guard): the berg checks the plan's stitch for itself, at most once a frame.
   @berg.unpick(stitch)

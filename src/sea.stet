@@ -29,12 +29,15 @@ pub fn Thread.cell(self) -> Cell {
 
 pub type Sea { hoop: Hoop, free_berths: List<Cell>, pub readonly threads: List<Thread> = [] }
 
-// The waves are lines of running stitch on every other row, with two threads to each stitch.
-pub fn Sea.new(hoop: Hoop) -> Sea {
+// The waves are lines of running stitch on every other row, with two threads to each stitch. They
+// keep off the squares where the berg will end up, so that every thread shows in the last frame.
+pub fn Sea.new(hoop: Hoop, last_berg: [Spot]) -> Sea {
   (_, surface) = hoop.cell_of(Spot { x: 0, y: surface_row })
+  covered = Set.of(last_berg.map(square => hoop.cell_of(square)))
   var free_berths = List<Cell>()
   for row in surface + 2..=hoop.size by 2 {
     for column in 0..2 * hoop.size {
+      if covered.has((column, row)) or covered.has((column - 1, row)) { continue }
       if (column + row) % 3 != 0 and hoop.is_cloth(column, row) { free_berths.push((column, row)) }
     }
   }
@@ -42,8 +45,12 @@ pub fn Sea.new(hoop: Hoop) -> Sea {
   Sea { hoop, free_berths }
 }
 
+// How many more threads the waves can take.
+pub fn Sea.room(self) -> Size { @free_berths.size }
+
 // Frees the thread from a square. `berg` is the squares that the berg still covers.
 pub fn Sea.release(edit self, square: Spot, seam: Int?, berg: [Spot]) {
+  require @room() > 0
   claim @threads.size == (old @threads).size + 1
 
   start = @hoop.cell_of(square)
@@ -59,7 +66,7 @@ pub fn Sea.release(edit self, square: Spot, seam: Int?, berg: [Spot]) {
       hidden.has((column, row)),
       4 * row - (column - @hoop.size).abs() + if is_across { 40 } else { 0 },
     )
-  }) else panic("the waves have room for more than the half of a berg that can melt")
+  }) else never
 
   @threads.push(Thread { seam, start, berth: @free_berths.remove(choice) })
 }

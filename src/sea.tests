@@ -4,7 +4,7 @@ import ./ice { carve }
 test "a thread starts at its stitch, and drifts up to a wave on its own side" {
   hoop = Hoop { size: 31 }
   square = Spot { x: each(-5, 5), y: -15 }
-  var sea = Sea(hoop)
+  var sea = Sea(hoop, [])
   sea.release(square, 2, [])
   expect sea.threads[0].cell() == hoop.cell_of(square)
   expect not sea.is_calm()
@@ -22,11 +22,23 @@ test "a thread starts at its stitch, and drifts up to a wave on its own side" {
 
 test "more threads than ever melt each find a place of their own on the cloth" {
   hoop = Hoop { size: each(21, 22, 35, 50) }
-  var sea = Sea(hoop), rng = random.new(1)
+  var sea = Sea(hoop, []), rng = random.new(1)
   ice = carve(hoop.berg_radius(), edit rng)
   for _ in 0..ice.stitches.size * 3 / 4 { sea.release(Spot { x: 0, y: -9 }, none, []) }
   for _ in 0..40 { sea.drift() }
   cells = sea.threads.map(thread => thread.cell())
   expect Set.of(cells).size == cells.size
   expect cells.all(((column, row)) => hoop.is_cloth(column, row))
+}
+
+test "no thread settles where the berg will end up" {
+  hoop = Hoop { size: each(21, 22) }
+  last_berg = List.filled_by(40, at => Spot { x: at % 5 - 2, y: -1 - at / 5 })
+  var sea = Sea(hoop, last_berg)
+  while sea.room() > 0 { sea.release(Spot { x: 0, y: -9 }, none, []) }
+  for _ in 0..40 { sea.drift() }
+  cells = sea.threads.map(thread => thread.cell())
+  for (column, row) in last_berg.map(square => hoop.cell_of(square)) {
+    expect not cells.has((column, row)) and not cells.has((column + 1, row))
+  }
 }

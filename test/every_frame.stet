@@ -14,7 +14,8 @@ const ragged_seam = (50, 1012870687)
 fn report(size: Int, seed: Int) -> Text? {
   program = Env.get("PROGRAM") else panic("stet test --scripts names the program")
   output = exec.output("{program} --seed {seed} --size {size}", timeout: 120s)
-  "--seed {seed} --size {size}: {try printed.fault(size, output)}"
+  last = exec.output("{program} --seed {seed} --size {size} --last --color", timeout: 120s)
+  "--seed {seed} --size {size}: {try printed.fault_with_colors(size, output, last)}"
 }
 
 fn main() -> u8 {

@@ -1,4 +1,5 @@
 // Reads the frames of a sampler back from the text that the program prints.
+import vectors { Vec3 }
 
 // A square of the cloth, counted from the top left.
 pub type Square = (Int, Int)
@@ -12,6 +13,8 @@ pub data Frame {
   seams: List<Int>,
   // The row of the running stitch, which is the first that's underwater.
   surface: Int,
+  // How many threads show in the waves.
+  waves: Int,
   caption: Text,
 }
 
@@ -37,5 +40,23 @@ fn read_frame(size: Int, lines: [Str]) -> Frame {
   }
 
   surface = lines[1..].find_where(line => line.contains("━")) else panic("a frame has no sea")
-  Frame { ice, seams: stitches[..keys], surface, caption: lines[size + 1] }
+  waves = lines[1..=size].sum(line => line.count("~") + line.count("─"))
+  Frame { ice, seams: stitches[..keys], surface, waves, caption: lines[size + 1] }
+}
+
+// Red, green and blue, from 0 to 255.
+pub type Rgb = Vec3<F64>
+
+// Each character of a line in full color, with its color if it has one.
+pub fn read_colors(line: Str) -> List<(Char, Rgb?)> {
+  var cells = List<(Char, Rgb?)>()
+  for run in line.split_text("\u{1b}[") {
+    (codes, after) = run.cut('m')
+    (_, color) = codes.cut_text("38;2;")
+    levels = (color else "").split(';').filter_map(level => level.to_float())
+    rgb = if levels is [x, y, z, ..] { some(Vec3 { x, y, z }) } else { none }
+    for mark in (after else run).chars { cells.push((mark, rgb)) }
+  }
+
+  cells
 }

@@ -3,10 +3,18 @@
 import ./frames { Frame, Square }
 import ./melting { broken_rest, wrong_depth, wrong_melt }
 import ./seams { slipped_seam, wrong_sewing }
+import ./waves { lost_thread, miscolored_thread }
 
 // The first thing that's wrong with a whole sampler, if anything is.
-pub fn fault(size: Int, output: Str) -> Text? {
+pub fn fault(size: Int, output: Str) -> Text? { fault_in(size, frames.read_all(size, output)) }
+
+// The same, given what `--last --color` prints as well.
+pub fn fault_with_colors(size: Int, output: Str, last_in_color: Str) -> Text? {
   all = frames.read_all(size, output)
+  fault_in(size, all) else miscolored_thread(size, all, last_in_color)
+}
+
+fn fault_in(size: Int, all: [Frame]) -> Text? {
   tear(size, all)
     else lost_seam(all)
     else false_roll(all)
@@ -15,6 +23,7 @@ pub fn fault(size: Int, output: Str) -> Text? {
     else broken_rest(all)
     else wrong_sewing(all)
     else slipped_seam(all)
+    else lost_thread(all)
 }
 
 fn tear(size: Int, all: [Frame]) -> Text? {

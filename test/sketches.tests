@@ -13,5 +13,5 @@ pub fn sketch(rows: [Str]) -> Frame {
 
   count = ice.filter_map((_, seam) => seam).max().map(last => last + 1) else 0
   seams = List.filled_by(count, at => ice.count((_, seam) => seam == at))
-  Frame { ice, seams, surface: 1, caption: "It rests, and the sea sews a seam." }
+  Frame { ice, seams, surface: 1, waves: 0, caption: "It rests, and the sea sews a seam." }
 }
