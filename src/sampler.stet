@@ -56,6 +56,14 @@ pub fn Sampler.advance(edit self) {
   claim @berg.ice.stitches.size + @sea.threads.size
     == (old @berg).ice.stitches.size + (old @sea).threads.size
 
+  // That thread has the color of the seam that showed on its stitch.
+  claim every stitch in (old @berg).ice.stitches {
+    pose = (old @berg).pose()
+    @berg.ice.stitches.has(stitch)
+      or @sea.threads.last() is some(thread)
+        and thread.seam == (old @berg).seam_at(pose, pose.on_cloth(stitch))
+  }
+
   // The berg doesn't turn while it rests, or melt while it moves.
   claim if (old @berg).is_at_rest {
     identical((@berg.angle, @berg.shown_angle), ((old @berg).angle, (old @berg).shown_angle))

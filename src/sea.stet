@@ -13,7 +13,7 @@ const drift_frames = 40
 pub type Thread {
   pub readonly seam: Int?,  // The seam that it was part of, or none for plain ice.
   start: Cell,
-  berth: Cell,
+  pub readonly berth: Cell,
   age: Int = 0,
 }
 
@@ -21,28 +21,56 @@ pub fn Thread.has_joined(self) -> Bool { @age >= drift_frames }
 
 // A thread moves away from the berg first, and then rises, swaying as it goes.
 pub fn Thread.cell(self) -> Cell {
+  claim if @has_joined() { result == @berth }
+
+  if @has_joined() { return @berth }
   done = F64(@age) / F64(drift_frames)
   across = F64(@berth.0 - @start.0) * done * (2.0 - done) + (4.0 * pi * done).sin()
   down = F64(@berth.1 - @start.1) * done
   (@start.0 + nearest(across), @start.1 + nearest(down))
 }
 
-pub type Sea { hoop: Hoop, free_berths: List<Cell>, pub readonly threads: List<Thread> = [] }
+pub type Sea {
+  pub readonly hoop: Hoop,
+  pub readonly last_berg: List<Spot>,  // The squares where the berg will end up.
+  free_berths: Set<Cell>,
+  pub readonly threads: List<Thread> = [],
+}
+  // Each thread has a place of its own, where it will be seen in the last frame.
+  claim every at, thread in @threads {
+    every earlier in 0..at { @threads[earlier].berth != thread.berth }
+  }
+
+  claim every thread in @threads {
+    is_in_view(@hoop, @last_berg, thread.berth) and not @free_berths.has(thread.berth)
+  }
+
+  claim every berth in @free_berths { is_in_view(@hoop, @last_berg, berth) }
+
+// Whether a cell is on the cloth, and isn't either half of one of the berg's squares.
+fn is_in_view(hoop: Hoop, berg: [Spot], cell: Cell) -> Bool {
+  (column, row) = cell
+  hoop.is_cloth(column, row) and not berg.any(square => {
+    (left, level) = hoop.cell_of(square)
+    level == row and left <= column <= left + 1
+  })
+}
 
 // The waves are lines of running stitch on every other row, with two threads to each stitch. They
 // keep off the squares where the berg will end up, so that every thread shows in the last frame.
 pub fn Sea.new(hoop: Hoop, last_berg: [Spot]) -> Sea {
+  claim result.hoop == hoop and result.last_berg == last_berg and result.threads.is_empty()
+
   (_, surface) = hoop.cell_of(Spot { x: 0, y: surface_row })
-  covered = Set.of(last_berg.map(square => hoop.cell_of(square)))
-  var free_berths = List<Cell>()
+  var free_berths = Set<Cell>()
   for row in surface + 2..=hoop.size by 2 {
     for column in 0..2 * hoop.size {
-      if covered.has((column, row)) or covered.has((column - 1, row)) { continue }
-      if (column + row) % 3 != 0 and hoop.is_cloth(column, row) { free_berths.push((column, row)) }
+      berth = (column, row)
+      if (column + row) % 3 != 0 and is_in_view(hoop, last_berg, berth) { free_berths.add(berth) }
     }
   }
 
-  Sea { hoop, free_berths }
+  Sea { hoop, last_berg, free_berths }
 }
 
 // How many more threads the waves can take.
@@ -52,6 +80,8 @@ pub fn Sea.room(self) -> Size { @free_berths.size }
 pub fn Sea.release(edit self, square: Spot, seam: Int?, berg: [Spot]) {
   require @room() > 0
   claim @threads.size == (old @threads).size + 1
+  claim @threads[..@threads.size - 1] == old @threads and @threads[@threads.size - 1].seam == seam
+  claim @room() == (old self).room() - 1
 
   start = @hoop.cell_of(square)
   hidden = Set.of(berg.flat_map(stitch => {
@@ -60,7 +90,7 @@ pub fn Sea.release(edit self, square: Spot, seam: Int?, berg: [Spot]) {
   }))
 
   // The waves fill from the surface down, and from the hoop in toward the berg.
-  choice = @free_berths.find_min_by(((column, row)) => {
+  berth = @free_berths.keys().min_by(((column, row)) => {
     is_across = (column < @hoop.size) != (start.0 < @hoop.size)
     (
       hidden.has((column, row)),
@@ -68,12 +98,18 @@ pub fn Sea.release(edit self, square: Spot, seam: Int?, berg: [Spot]) {
     )
   }) else never
 
-  @threads.push(Thread { seam, start, berth: @free_berths.remove(choice) })
+  @free_berths.swap_remove(berth)
+  @threads.push(Thread { seam, start, berth })
 }
 
 // Lets one frame pass.
 pub fn Sea.drift(edit self) {
   claim @threads.size == (old @threads).size
+
+  // A thread keeps its color and its place, and gets nearer to that until it's there.
+  claim every at, thread in old @threads {
+    @threads[at] == Thread { ..thread, age: thread.age + Int(not thread.has_joined()) }
+  }
 
   for edit thread in @threads {
     if not thread.has_joined() { thread.age += 1 }
