@@ -20,6 +20,9 @@ const least_visible_turn = 0.05
 // A berg that leans by no more than this many radians is still resting on its last waterline.
 const greatest_lean = 0.4
 
+// Nobody waits longer than this many ticks for a berg to rest. The drag seldom needs half of them.
+pub const longest_sway = 1000
+
 pub type Berg {
   pub readonly ice: Ice,
   pub readonly angle: F64 = 0.0,
@@ -118,9 +121,14 @@ pub fn Berg.tilt(self) -> F64 {
 // Whether the berg has tilted so far that a viewer is told of a roll.
 pub fn Berg.is_going_over(self) -> Bool { @tilt() > 0.5 }
 
-// Lets time pass until the berg is at rest, which the drag always brings about.
+// Lets time pass until the berg is at rest, or has had longest_sway ticks to get there.
 pub fn Berg.settle(edit self) {
-  while not @is_at_rest { @sway() }
+  claim terminates
+
+  for _ in 0..longest_sway {
+    if @is_at_rest { return }
+    @sway()
+  }
 }
 
 // The stitches that the water can reach.

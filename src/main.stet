@@ -44,7 +44,10 @@ fn main() -> u8 {
     )
   }
 
-  var sampler = Sampler(Hoop { size }, options.seed else u32(Random.below(10_000)))
+  var sampler = Sampler(Hoop { size }, options.seed else u32(Random.below(10_000))) catch _ {
+    return io.report(1, "iceberg: no berg would roll five times, so try another --seed")
+  }
+
   output = Screen {
     palette: if options.color { :true_color } else { palette },
     is_in_place,

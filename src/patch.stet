@@ -34,8 +34,15 @@ fn count_regions(grid: [Bool], width: Int, height: Int) -> Int {
     is_reached[start] = true
     var waiting: List<(Int, Int)> = [(start % width, start / width)]
     while waiting.pop() is some((x, y)) {
+      decreases waiting.size + is_reached.count(is_seen => not is_seen)
+
+      spec left = waiting.size + is_reached.count(is_seen => not is_seen)
       for row in max(y - 1, 0)..min(y + 2, height) {
+        invariant waiting.size + is_reached.count(is_seen => not is_seen) == left
+
         for column in max(x - 1, 0)..min(x + 2, width) {
+          invariant waiting.size + is_reached.count(is_seen => not is_seen) == left
+
           at = row * width + column
           if is_reached[at] or grid[at] != kind { continue }
           is_reached[at] = true

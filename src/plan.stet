@@ -1,8 +1,8 @@
-// Rehearses many currents, and keeps those that make the best sampler. A plan is only some ice, the
+// Rehearses many currents, and keeps those that make the best sampler. A plan is only a berg, the
 // order in which it melts, and a sea with room for it. The berg does its own rolling when that's
 // played.
 import random
-import ./berg { Berg }
+import ./berg { Berg, longest_sway }
 import ./current { Current }
 import ./hoop { Hoop }
 import ./ice { Ice, Spot, carve }
@@ -22,7 +22,8 @@ fn currents_tried(ice: Ice) -> Size {
   if ice.stitches.size < 600 { 96 } else { 48 }
 }
 
-pub data Plan { ice: Ice, melt: List<Spot>, sea: Sea }
+pub type Plan { pub readonly start: Berg, pub readonly melt: List<Spot>, pub readonly sea: Sea }
+  claim @start.is_at_rest
 
 // A plan so far, with the berg that it leaves and the marks that its rolls have earned.
 type Draft { berg: Berg, melt: List<Spot> = [], drama: F64 = 0.0 }
@@ -30,16 +31,24 @@ type Draft { berg: Berg, melt: List<Spot> = [], drama: F64 = 0.0 }
 // One current's try at one draft's next roll.
 type Trial { draft: Size, current: Current, outcome: Draft? = none }
 
-// Now and then no draft will do, and another berg is carved.
-pub fn Plan.new(hoop: Hoop, edit rng: random.Rng) -> Plan {
-  loop {
+pub type NoPlan {}
+
+// Now and then no draft will do, and another berg is carved. It's rare to need a third.
+pub fn Plan.new(hoop: Hoop, edit rng: random.Rng, most_bergs: Size = 20) -> Plan {
+  // The prover can't show that the whole search ends, since its trials run on several cores. So it
+  // counts them, and shows that each one ends.
+  claim rehearse.calls.size <= most_bergs
+
+  for _ in 0..most_bergs {
     var start = most_upright_berg(hoop.berg_radius(), edit rng)
-    if not settles_well(hoop, edit start) { continue }
+    if not start.is_at_rest or not settles_well(hoop, edit start) { continue }
     for draft in rehearse(hoop, start, edit rng) {
       sea = Sea(hoop, draft.berg.squares())
-      if sea.room() >= draft.melt.size { return Plan { ice: start.ice, melt: draft.melt, sea } }
+      if sea.room() >= draft.melt.size { return Plan { start, melt: draft.melt, sea } }
     }
   }
+
+  fail NoPlan {}
 }
 
 // Lets the berg come to rest, and returns whether that's fit to play. It has to look right all the
@@ -51,7 +60,8 @@ fn settles_well(hoop: Hoop, edit berg: Berg) -> Bool {
   seams = berg.seams.size
   before = inspect(hoop, berg.ice, berg.shown_angle, berg.seams) else return false
   var went_over = false
-  while not berg.is_at_rest {
+  for _ in 0..longest_sway {
+    if berg.is_at_rest { break }
     shown_angle = berg.shown_angle
     berg.sway()
     if berg.is_going_over() { went_over = true }
@@ -62,7 +72,7 @@ fn settles_well(hoop: Hoop, edit berg: Berg) -> Bool {
     if not keeps_lengths(before, after) { return false }
   }
 
-  if went_over != (berg.seams.size > seams) { return false }
+  if not berg.is_at_rest or went_over != (berg.seams.size > seams) { return false }
   if went_over and inspect(hoop, berg.ice, berg.shown_angle, berg.seams) is none { return false }
   pose = berg.pose()
   stitches = berg.ice.stitches
@@ -99,6 +109,8 @@ fn keeps_lengths(before: [Int], after: [Int]) -> Bool {
 
 // The drafts that roll the berg often enough, with the best first.
 fn rehearse(hoop: Hoop, start: Berg, edit rng: random.Rng) -> List<Draft> {
+  claim Current.random.calls.size <= 480
+
   var drafts: List<Draft> = [Draft { berg: start }]
   for _ in 0..rolls {
     var trials = List.filled_by(currents_tried(start.ice), index => {
@@ -121,6 +133,8 @@ fn rehearse(hoop: Hoop, start: Berg, edit rng: random.Rng) -> List<Draft> {
 
 // Carves a few bergs, and returns the one that floats with its peaks nearest to upright.
 fn most_upright_berg(radius: F64, edit rng: random.Rng) -> Berg {
+  claim terminates
+
   bergs = List.filled_by(12, _ => {
     var berg = Berg(carve(radius, edit rng))
     berg.settle()
@@ -133,6 +147,8 @@ fn most_upright_berg(radius: F64, edit rng: random.Rng) -> Berg {
 // Lets a current work until the berg rests in a new position. Returns none if it only slumps there,
 // if it looks wrong on the way, or if half of the original ice goes first.
 fn Draft.after_roll(self, hoop: Hoop, current: Current) -> Draft? {
+  claim terminates
+
   var next = copy self
   while next.melt.size < next.berg.ice.stitches.size {
     stitch = try current.next_stitch(next.berg)

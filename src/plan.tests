@@ -4,8 +4,7 @@ test "a plan gives five real rolls, and leaves a smaller berg that shows its sea
   set_time_limit(120s)
   var rng = random.new(each(1..=3))
   plan = Plan(Hoop { size: each(21, 29) }, edit rng)
-  var berg = Berg(plan.ice), turns = List<F64>()
-  berg.settle()
+  var berg = copy plan.start, turns = List<F64>()
   for stitch in plan.melt {
     (angle, seams) = (berg.angle, berg.seams.size)
     berg.unpick(stitch)
@@ -16,7 +15,7 @@ test "a plan gives five real rolls, and leaves a smaller berg that shows its sea
   expect turns.size == 5
   expect turns.all(turn => turn > 45.0)
   expect is_one_piece(berg.ice.stitches)
-  expect 49 <= 100 * berg.ice.stitches.size / plan.ice.stitches.size <= 80
+  expect 49 <= 100 * berg.ice.stitches.size / plan.start.ice.stitches.size <= 80
   for seam in berg.seams {
     expect berg.ice.stitches.count(stitch => is_near(seam, stitch, 0.5)) >= 3
   }
@@ -43,4 +42,11 @@ test keeps_lengths {
   [3, 26], [3, 14]  => false
   [3, 26], [10, 26] => true
   [3, 26], [11, 26] => false
+}
+
+test "the search carves another berg when one won't do, but no more than it may" {
+  set_time_limit(120s)
+  var rng = random.new(18), same_rng = random.new(18)
+  expect Plan(Hoop { size: 22 }, edit rng, most_bergs: 1) fails NoPlan {}
+  expect Plan(Hoop { size: 22 }, edit same_rng, most_bergs: 2) succeeds
 }

@@ -38,8 +38,7 @@ pub type Sampler {
 pub fn Sampler.new(hoop: Hoop, seed: u32) -> Sampler {
   var rng = random.new(seed)
   plan = Plan(hoop, edit rng)
-  var berg = Berg(plan.ice)
-  berg.settle()
+  berg = plan.start
   time_in_air = Map.of(in_air(berg), stitch => (stitch, paling_frames))
   Sampler { hoop, seed, berg, sea: plan.sea, melt: plan.melt, time_in_air }
 }
