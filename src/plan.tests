@@ -3,7 +3,7 @@ import ./shapes { is_one_piece }
 test "a plan gives five real rolls, and leaves a smaller berg that shows its seams" {
   set_time_limit(120s)
   var rng = random.new(each(1..=3))
-  plan = Plan(Hoop { size: each(21, 29) }, edit rng)
+  plan = Plan(Hoop { size: each(21, 29) }, edit rng).rehearsal
   var berg = copy plan.start, turns = List<F64>()
   for stitch in plan.melt {
     (angle, seams) = (berg.angle, berg.seams.size)
@@ -21,11 +21,11 @@ test "a plan gives five real rolls, and leaves a smaller berg that shows its sea
   }
 }
 
-test "a berg that's too large for its hoop doesn't settle well" {
+test "a berg that's too large for its hoop isn't rehearsed" {
   var rng = random.new(1)
-  var start = most_upright_berg(11.0, edit rng)
-  expect settles_well(Hoop { size: 29 }, edit start)
-  expect not settles_well(Hoop { size: 21 }, edit start)
+  start = most_upright_berg(11.0, edit rng)
+  expect Rehearsal(Hoop { size: 29 }, start) is not none
+  expect Rehearsal(Hoop { size: 21 }, start) is none
 }
 
 // These numbers ran out of ice or of seam when the drafts were chosen only for drama and beauty.
@@ -33,15 +33,8 @@ test "the smallest berg has enough left for its last rolls, so that no other has
   set_time_limit(120s)
   hoop = Hoop { size: 21 }
   var rng = random.new(each(39, 50, 53))
-  start = most_upright_berg(hoop.berg_radius(), edit rng)
-  expect not rehearse(hoop, start, edit rng).is_empty()
-}
-
-test keeps_lengths {
-  [3, 26], [3, 15]  => true
-  [3, 26], [3, 14]  => false
-  [3, 26], [10, 26] => true
-  [3, 26], [11, 26] => false
+  start = Rehearsal(hoop, most_upright_berg(hoop.berg_radius(), edit rng)) else never
+  expect not rehearse(start, edit rng).is_empty()
 }
 
 test "the search carves another berg when one won't do, but no more than it may" {

@@ -5,6 +5,7 @@ import ./hoop { Hoop }
 import ./ice { Spot }
 import ./plan { Plan }
 import ./pose { Pose }
+import ./rehearsal { Rehearsal }
 import ./sea { Sea }
 import ./seam { on_top }
 
@@ -25,7 +26,7 @@ pub type Sampler {
   pub readonly berg: Berg,
   pub readonly sea: Sea,
   pub readonly frame: Int = 0,
-  melt: List<Spot>,
+  rehearsal: Rehearsal,
   // The frames for which each stitch that's above the water has been there, up to paling_frames.
   time_in_air: Map<Spot, Int>,
   since_seam: Int = 0,
@@ -38,9 +39,9 @@ pub type Sampler {
 pub fn Sampler.new(hoop: Hoop, seed: u32) -> Sampler {
   var rng = random.new(seed)
   plan = Plan(hoop, edit rng)
-  berg = plan.start
+  berg = plan.rehearsal.start
   time_in_air = Map.of(in_air(berg), stitch => (stitch, paling_frames))
-  Sampler { hoop, seed, berg, sea: plan.sea, melt: plan.melt, time_in_air }
+  Sampler { hoop, seed, berg, sea: plan.sea, rehearsal: plan.rehearsal, time_in_air }
 }
 
 fn in_air(berg: Berg) -> List<Spot> {
@@ -90,8 +91,8 @@ pub fn Sampler.skip_to_end(edit self) {
 }
 
 fn Sampler.melt_if_due(edit self) {
-  stitch = @melt.get(@sea.threads.size) else return
-  if @since_seam < paling_frames or @since_stitch < melting_frames / @melt.size { return }
+  stitch = @rehearsal.melt.get(@sea.threads.size) else return
+  if @since_seam < paling_frames or @since_stitch < melting_frames / @rehearsal.melt.size { return }
   pose = @berg.pose()
   square = pose.on_cloth(stitch)
   @sea.release(square, @berg.seam_at(pose, square), @berg.squares())
@@ -117,7 +118,9 @@ pub fn Sampler.mood(self) -> Mood {
   }
 
   if @since_seam < paling_frames { return :resting }
-  if @berg.is_at_rest and @sea.threads.size == @melt.size and @sea.is_calm() { return :finished }
+  if @berg.is_at_rest and @sea.threads.size == @rehearsal.melt.size and @sea.is_calm() {
+    return :finished
+  }
 
   // It's still moving well after a stitch went, or it has leaned too far to rest as it was.
   is_undecided = @since_stitch > 8 and @berg.tilt() > 0.2
