@@ -155,3 +155,16 @@ pub fn Berg.unpick(edit self, stitch: Spot) {
   @is_at_rest = false
   @ice.remove(stitch)
 }
+
+// These name the berg that each change leaves, for claims that compare two runs.
+pub fn Berg.swayed(self) -> Berg {
+  var next = copy self
+  next.sway()
+  next
+}
+
+pub fn Berg.without(self, stitch: Spot) -> Berg {
+  var next = copy self
+  next.unpick(stitch)
+  next
+}

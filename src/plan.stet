@@ -22,6 +22,8 @@ fn currents_tried(ice: Ice) -> Size {
 }
 
 pub type Plan { pub readonly rehearsal: Rehearsal, pub readonly sea: Sea }
+  claim @sea.threads.is_empty() and @sea.room() >= @rehearsal.melt.size
+  claim @sea.hoop == @rehearsal.hoop and @sea.last_berg == @rehearsal.end.squares()
 
 // A plan so far, with the marks that its rolls have earned.
 type Draft { rehearsal: Rehearsal, drama: F64 = 0.0 }
@@ -41,7 +43,7 @@ pub fn Plan.new(hoop: Hoop, edit rng: random.Rng, most_bergs: Size = 20) -> Plan
     start = Rehearsal(hoop, most_upright_berg(hoop.berg_radius(), edit rng)) else continue
     for draft in rehearse(start, edit rng) {
       rehearsal = draft.rehearsal
-      sea = Sea(hoop, rehearsal.end.squares())
+      sea = Sea(rehearsal.hoop, rehearsal.end.squares())
       if sea.room() >= rehearsal.melt.size { return Plan { rehearsal, sea } }
     }
   }

@@ -11,38 +11,98 @@ pub type Rehearsal {
   pub readonly start: Berg,
   pub readonly melt: List<Spot>,
   pub readonly end: Berg,
+  // The berg at every moment from the start to the end.
+  pub readonly film: ProofOnly<List<Berg>>,
 }
   claim @start.is_at_rest and @end.is_at_rest
+  claim @end.ice.stitches.size == @start.ice.stitches.size - @melt.size
+  claim @film.size > 0 and identical(@film[0], @start) and identical(@film[@film.size - 1], @end)
+  claim every at in 1..@film.size { leads_to(@film[at - 1], @film[at], @start, @melt) }
+  claim every berg in @film { is_fit(@hoop, berg) }
+
+// A berg that's moving sways, and one that's at rest loses the melt's next stitch.
+pub spec fn leads_to(berg: Berg, next: Berg, start: Berg, melt: [Spot]) -> Bool {
+  if not berg.is_at_rest { return sways_to(berg, next) }
+  melted = start.ice.stitches.size - berg.ice.stitches.size
+  0 <= melted < melt.size and melts_to(berg, melt[melted], next)
+}
+
+pub spec fn sways_to(berg: Berg, next: Berg) -> Bool {
+  berg.swayed() returns _ and identical(berg.swayed(), next)
+}
+
+pub spec fn melts_to(berg: Berg, stitch: Spot, next: Berg) -> Bool {
+  berg.without(stitch) returns _ and identical(berg.without(stitch), next)
+}
+
+pub spec fn is_fit(hoop: Hoop, berg: Berg) -> Bool {
+  looks_right(hoop, berg) and (not berg.is_at_rest or floats_right(berg))
+}
+
+// The film only ends when the berg is at rest with nothing left to melt.
+pub proof fn what_comes_next(rehearsal: Rehearsal, at: Int) {
+  require 0 <= at < rehearsal.film.size
+
+  spec berg = rehearsal.film[at]
+  spec melted = rehearsal.start.ice.stitches.size - berg.ice.stitches.size
+  claim if berg.is_at_rest and melted >= rehearsal.melt.size {
+    melted == rehearsal.melt.size and identical(berg, rehearsal.end)
+  } else {
+    at + 1 < rehearsal.film.size
+      and leads_to(berg, rehearsal.film[at + 1], rehearsal.start, rehearsal.melt)
+  }
+
+  prove if at + 1 < rehearsal.film.size {
+    leads_to(berg, rehearsal.film[at + 1], rehearsal.start, rehearsal.melt)
+  }
+}
 
 // Returns none unless the berg is at rest, and fit to open with.
 pub fn Rehearsal.new(hoop: Hoop, berg: Berg) -> Rehearsal? {
   if not (berg.is_at_rest and looks_right(hoop, berg) and floats_right(berg)) { return none }
-  Rehearsal { hoop, start: berg, melt: [], end: berg }
+  Rehearsal { hoop, start: berg, melt: [], end: berg, film: proof_only([berg]) }
 }
 
 // Melts one more stitch, and returns none if what follows isn't fit to play.
 pub fn Rehearsal.after(take self, stitch: Spot) -> Rehearsal? {
-  Rehearsal { hoop, start, melt, end } = take self
-  var berg = end
+  Rehearsal { hoop, start, melt, end, film } = take self
+  var berg = end, sways: ProofOnly<List<Berg>> = proof_only([])
 
   // allow(slow-guard): the berg checks every stitch for itself, which costs little beside a sway.
   berg.unpick(stitch)
-  if not settles_well(hoop, edit berg) { return none }
-  Rehearsal { hoop, start, melt: melt + [stitch], end: berg }
+  prove melts_to(film[film.size - 1], stitch, berg)
+  if not settles_well(hoop, edit berg, edit sways) { return none }
+  Rehearsal { hoop, start, melt: melt + [stitch], end: berg, film: proof_only(film + sways) }
 }
 
 // Lets the berg come to rest, and returns whether that's fit to play. It has to look right all the
 // way, gain a seam if and only if it's seen to go over, and then float right.
-fn settles_well(hoop: Hoop, edit berg: Berg) -> Bool {
+fn settles_well(hoop: Hoop, edit berg: Berg, edit film: ProofOnly<List<Berg>>) -> Bool {
+  claim identical(berg.ice, (old berg).ice)
+  claim if result { berg.is_at_rest and is_swaying(film, old berg, berg) }
+  claim if result {
+    every moment in film { is_fit(hoop, moment) }
+  }
+
+  film = proof_only([berg])
   seams = berg.seams.size
   before = inspect(hoop, berg.ice, berg.shown_angle, berg.seams) else return false
   var went_over = false
   for _ in 0..longest_sway {
+    invariant identical(berg.ice, (old berg).ice) and is_swaying(film, old berg, berg)
+    invariant every at in 0..film.size - 1 { is_fit(hoop, film[at]) }
+    invariant berg.is_at_rest or berg.seams.size == seams
+    invariant berg.seams.size >= seams
+    invariant berg.seams.size > seams or looks_right(hoop, berg)
+
     if berg.is_at_rest { break }
     shown_angle = berg.shown_angle
+    spec earlier = berg
     berg.sway()
+    prove sways_to(earlier, berg)
+    film = proof_only(film + [berg])
     if berg.is_going_over() { went_over = true }
-    if berg.shown_angle == shown_angle { continue }
+    if berg.shown_angle.bits() == shown_angle.bits() { continue }
 
     // A new seam doesn't show until the needle comes.
     after = inspect(hoop, berg.ice, berg.shown_angle, berg.seams[..seams]) else return false
@@ -52,6 +112,16 @@ fn settles_well(hoop: Hoop, edit berg: Berg) -> Bool {
   if not berg.is_at_rest or went_over != (berg.seams.size > seams) { return false }
   if went_over and not looks_right(hoop, berg) { return false }
   floats_right(berg)
+}
+
+// Whether a film shows one berg swaying until it's another.
+spec fn is_swaying(film: [Berg], from: Berg, to: Berg) -> Bool {
+  film.size > 0
+    and identical(film[0], from)
+    and identical(film[film.size - 1], to)
+    and every at in 1..film.size {
+      not film[at - 1].is_at_rest and sways_to(film[at - 1], film[at])
+    }
 }
 
 // Whether 85% to 95% of the berg is drawn under the surface. In a small hoop, one row can spoil

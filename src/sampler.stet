@@ -5,7 +5,7 @@ import ./hoop { Hoop }
 import ./ice { Spot }
 import ./plan { Plan }
 import ./pose { Pose }
-import ./rehearsal { Rehearsal }
+import ./rehearsal { Rehearsal, is_fit, what_comes_next }
 import ./sea { Sea }
 import ./seam { on_top }
 
@@ -20,6 +20,9 @@ const melting_frames = 480
 // What the berg is doing.
 pub type Mood = resting | melting | leaning | thinking | rolling | dripping | finished
 
+// How far the berg has got in its rehearsal's film.
+spec data Place { at: Int }
+
 pub type Sampler {
   pub readonly hoop: Hoop,
   pub readonly seed: u32,
@@ -27,12 +30,24 @@ pub type Sampler {
   pub readonly sea: Sea,
   pub readonly frame: Int = 0,
   rehearsal: Rehearsal,
+  place: ProofOnly<Place> = proof_only(Place { at: 0 }),
   // The frames for which each stitch that's above the water has been there, up to paling_frames.
   time_in_air: Map<Spot, Int>,
   since_seam: Int = 0,
   since_stitch: Int = 0,
   rolling_for: Int = 0,
 }
+  // The berg does just what it did in the rehearsal, so it looks right and floats right.
+  claim @hoop == @rehearsal.hoop
+    and 0 <= @place.at < @rehearsal.film.size
+    and identical(@berg, @rehearsal.film[@place.at])
+  claim is_fit(@hoop, @berg)
+
+  // The sea has a thread for every stitch that's gone, and room for the rest.
+  claim @sea.threads.size == @rehearsal.start.ice.stitches.size - @berg.ice.stitches.size
+  claim @sea.threads.size + @sea.room() >= @rehearsal.melt.size
+  claim @sea.hoop == @hoop and @sea.last_berg == @rehearsal.end.squares()
+
   // The berg rests until its latest seam has been sewn.
   claim @berg.is_at_rest or @since_seam >= paling_frames
 
@@ -41,7 +56,14 @@ pub fn Sampler.new(hoop: Hoop, seed: u32) -> Sampler {
   plan = Plan(hoop, edit rng)
   berg = plan.rehearsal.start
   time_in_air = Map.of(in_air(berg), stitch => (stitch, paling_frames))
-  Sampler { hoop, seed, berg, sea: plan.sea, rehearsal: plan.rehearsal, time_in_air }
+  Sampler {
+    hoop: plan.rehearsal.hoop,
+    seed,
+    berg,
+    sea: plan.sea,
+    rehearsal: plan.rehearsal,
+    time_in_air,
+  }
 }
 
 fn in_air(berg: Berg) -> List<Spot> {
@@ -84,29 +106,50 @@ pub fn Sampler.advance(edit self) {
   })
 }
 
-pub fn Sampler.is_finished(self) -> Bool { @mood() == :finished }
+pub fn Sampler.is_finished(self) -> Bool {
+  // In the last frame, every thread is in its place, and the berg is where the waves left room.
+  claim if result {
+    @sea.is_calm() and @berg.is_at_rest and @berg.squares() == @sea.last_berg
+  }
+
+  proof what_comes_next(@rehearsal, @place.at)
+  @mood() == :finished
+}
 
 pub fn Sampler.skip_to_end(edit self) {
   while not @is_finished() { @advance() }
 }
 
 fn Sampler.melt_if_due(edit self) {
+  proved require @berg.is_at_rest
+
   stitch = @rehearsal.melt.get(@sea.threads.size) else return
   if @since_seam < paling_frames or @since_stitch < melting_frames / @rehearsal.melt.size { return }
+  proof what_comes_next(@rehearsal, @place.at)
   pose = @berg.pose()
   square = pose.on_cloth(stitch)
   @sea.release(square, @berg.seam_at(pose, square), @berg.squares())
 
   // allow(slow-guard): the berg checks the plan's stitch for itself, at most once a frame.
   @berg.unpick(stitch)
+  @place = proof_only(Place { at: @place.at + 1 })
   @since_stitch = 0
 }
 
 fn Sampler.sway(edit self) {
+  proved require not @berg.is_at_rest
+
   seams = @berg.seams.size
 
   // Time slows while the berg makes up its mind.
-  for _ in 0..(if @mood() == :thinking { 1 } else { ticks_per_frame }) { @berg.sway() }
+  for _ in 0..(if @mood() == :thinking { 1 } else { ticks_per_frame }) {
+    invariant 0 <= @place.at < @rehearsal.film.size and identical(@berg, @rehearsal.film[@place.at])
+
+    proof what_comes_next(@rehearsal, @place.at)
+    @place = proof_only(Place { at: @place.at + Int(not @berg.is_at_rest) })
+    @berg.sway()
+  }
+
   if @rolling_for > 0 or @berg.is_going_over() { @rolling_for += 1 }
   if @berg.is_at_rest { @rolling_for = 0 }
   if @berg.seams.size > seams { @since_seam = 0 }

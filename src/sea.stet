@@ -78,7 +78,7 @@ pub fn Sea.room(self) -> Size { @free_berths.size }
 
 // Frees the thread from a square. `berg` is the squares that the berg still covers.
 pub fn Sea.release(edit self, square: Spot, seam: Int?, berg: [Spot]) {
-  require @room() > 0
+  proved require @room() > 0
   claim @threads.size == (old @threads).size + 1
   claim @threads[..@threads.size - 1] == old @threads and @threads[@threads.size - 1].seam == seam
   claim @room() == (old self).room() - 1
