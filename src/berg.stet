@@ -124,8 +124,11 @@ pub fn Berg.is_going_over(self) -> Bool { @tilt() > 0.5 }
 // Lets time pass until the berg is at rest, or has had longest_sway ticks to get there.
 pub fn Berg.settle(edit self) {
   claim terminates
+  claim if (old @seams).is_empty() { @seams.size == Int(@is_at_rest) }
 
   for _ in 0..longest_sway {
+    invariant if (old @seams).is_empty() { @seams.size == Int(@is_at_rest) }
+
     if @is_at_rest { return }
     @sway()
   }

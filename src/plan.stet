@@ -22,6 +22,7 @@ fn currents_tried(ice: Ice) -> Size {
 }
 
 pub type Plan { pub readonly rehearsal: Rehearsal, pub readonly sea: Sea }
+  claim @rehearsal.end.seams.size == 6
   claim @sea.threads.is_empty() and @sea.room() >= @rehearsal.melt.size
   claim @sea.hoop == @rehearsal.hoop and @sea.last_berg == @rehearsal.end.squares()
 
@@ -35,6 +36,8 @@ pub type NoPlan {}
 
 // Now and then no draft will do, and another berg is carved. It's rare to need a third.
 pub fn Plan.new(hoop: Hoop, edit rng: random.Rng, most_bergs: Size = 20) -> Plan {
+  claim if succeeds { result.rehearsal.hoop == hoop }
+
   // The prover can't show that the whole search ends, since its trials run on several cores. So it
   // counts them, and shows that each one ends.
   claim rehearse.calls.size <= most_bergs
@@ -43,7 +46,7 @@ pub fn Plan.new(hoop: Hoop, edit rng: random.Rng, most_bergs: Size = 20) -> Plan
     start = Rehearsal(hoop, most_upright_berg(hoop.berg_radius(), edit rng)) else continue
     for draft in rehearse(start, edit rng) {
       rehearsal = draft.rehearsal
-      sea = Sea(rehearsal.hoop, rehearsal.end.squares())
+      sea = Sea(hoop, rehearsal.end.squares())
       if sea.room() >= rehearsal.melt.size { return Plan { rehearsal, sea } }
     }
   }
@@ -54,15 +57,22 @@ pub fn Plan.new(hoop: Hoop, edit rng: random.Rng, most_bergs: Size = 20) -> Plan
 // The drafts that roll the berg often enough, with the best first.
 fn rehearse(start: Rehearsal, edit rng: random.Rng) -> List<Draft> {
   claim Current.random.calls.size <= 480
+  claim every draft in result { has_rolled(draft, start, rolls) }
 
   var drafts: List<Draft> = [Draft { rehearsal: start }]
-  for _ in 0..rolls {
+  for roll in 0..rolls {
+    invariant every draft in drafts { has_rolled(draft, start, roll) }
+
     var trials = List.filled_by(currents_tried(start.end.ice), index => {
       draft = index % drafts.size
       Trial { draft, current: Current.random(drafts[draft].rehearsal.end, edit rng) }
     })
 
     trials.parallel_each((_, edit trial) => {
+      invariant every each in trials {
+        if each.outcome is some(draft) { has_rolled(draft, start, roll + 1) }
+      }
+
       trial.outcome = drafts[trial.draft].after_roll(trial.current)
     })
 
@@ -75,9 +85,15 @@ fn rehearse(start: Rehearsal, edit rng: random.Rng) -> List<Draft> {
   drafts
 }
 
+spec fn has_rolled(draft: Draft, start: Rehearsal, times: Int) -> Bool {
+  draft.rehearsal.hoop == start.hoop
+    and draft.rehearsal.end.seams.size == start.end.seams.size + times
+}
+
 // Carves a few bergs, and returns the one that floats with its peaks nearest to upright.
 fn most_upright_berg(radius: F64, edit rng: random.Rng) -> Berg {
   claim terminates
+  claim result.seams.size == Int(result.is_at_rest)
 
   bergs = List.filled_by(12, _ => {
     var berg = Berg(carve(radius, edit rng))
@@ -92,6 +108,7 @@ fn most_upright_berg(radius: F64, edit rng: random.Rng) -> Berg {
 // if it looks wrong on the way, or if half of the original ice goes first.
 fn Draft.after_roll(self, current: Current) -> Draft? {
   claim terminates
+  claim if result is some(draft) { has_rolled(draft, @rehearsal, 1) }
 
   var next = copy @rehearsal
   while next.melt.size < next.end.ice.stitches.size {

@@ -59,12 +59,18 @@ pub proof fn what_comes_next(rehearsal: Rehearsal, at: Int) {
 
 // Returns none unless the berg is at rest, and fit to open with.
 pub fn Rehearsal.new(hoop: Hoop, berg: Berg) -> Rehearsal? {
+  claim if result is some(opening) { opening.hoop == hoop and identical(opening.end, berg) }
+
   if not (berg.is_at_rest and looks_right(hoop, berg) and floats_right(berg)) { return none }
   Rehearsal { hoop, start: berg, melt: [], end: berg, film: proof_only([berg]) }
 }
 
 // Melts one more stitch, and returns none if what follows isn't fit to play.
 pub fn Rehearsal.after(take self, stitch: Spot) -> Rehearsal? {
+  claim if result is some(next) {
+    next.hoop == (old self).hoop and 0 <= next.end.seams.size - (old self).end.seams.size <= 1
+  }
+
   Rehearsal { hoop, start, melt, end, film } = take self
   var berg = end, sways: ProofOnly<List<Berg>> = proof_only([])
 
@@ -78,7 +84,7 @@ pub fn Rehearsal.after(take self, stitch: Spot) -> Rehearsal? {
 // Lets the berg come to rest, and returns whether that's fit to play. It has to look right all the
 // way, gain a seam if and only if it's seen to go over, and then float right.
 fn settles_well(hoop: Hoop, edit berg: Berg, edit film: ProofOnly<List<Berg>>) -> Bool {
-  claim identical(berg.ice, (old berg).ice)
+  claim identical(berg.ice, (old berg).ice) and 0 <= berg.seams.size - (old berg).seams.size <= 1
   claim if result { berg.is_at_rest and is_swaying(film, old berg, berg) }
   claim if result {
     every moment in film { is_fit(hoop, moment) }
@@ -92,7 +98,7 @@ fn settles_well(hoop: Hoop, edit berg: Berg, edit film: ProofOnly<List<Berg>>) -
     invariant identical(berg.ice, (old berg).ice) and is_swaying(film, old berg, berg)
     invariant every at in 0..film.size - 1 { is_fit(hoop, film[at]) }
     invariant berg.is_at_rest or berg.seams.size == seams
-    invariant berg.seams.size >= seams
+    invariant seams <= berg.seams.size <= seams + 1
     invariant berg.seams.size > seams or looks_right(hoop, berg)
 
     if berg.is_at_rest { break }

@@ -42,6 +42,7 @@ pub type Sampler {
     and 0 <= @place.at < @rehearsal.film.size
     and identical(@berg, @rehearsal.film[@place.at])
   claim is_fit(@hoop, @berg)
+  claim @rehearsal.end.seams.size == 6
 
   // The sea has a thread for every stitch that's gone, and room for the rest.
   claim @sea.threads.size == @rehearsal.start.ice.stitches.size - @berg.ice.stitches.size
@@ -56,14 +57,7 @@ pub fn Sampler.new(hoop: Hoop, seed: u32) -> Sampler {
   plan = Plan(hoop, edit rng)
   berg = plan.rehearsal.start
   time_in_air = Map.of(in_air(berg), stitch => (stitch, paling_frames))
-  Sampler {
-    hoop: plan.rehearsal.hoop,
-    seed,
-    berg,
-    sea: plan.sea,
-    rehearsal: plan.rehearsal,
-    time_in_air,
-  }
+  Sampler { hoop, seed, berg, sea: plan.sea, rehearsal: plan.rehearsal, time_in_air }
 }
 
 fn in_air(berg: Berg) -> List<Spot> {
@@ -111,6 +105,8 @@ pub fn Sampler.is_finished(self) -> Bool {
   claim if result {
     @sea.is_calm() and @berg.is_at_rest and @berg.squares() == @sea.last_berg
   }
+
+  claim if result { @berg.seams.size == 6 }
 
   proof what_comes_next(@rehearsal, @place.at)
   @mood() == :finished
