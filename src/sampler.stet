@@ -6,7 +6,7 @@ import ./ice { Spot }
 import ./plan { Plan }
 import ./pose { Pose }
 import ./rehearsal { Rehearsal, is_fit, what_comes_next }
-import ./sea { Sea }
+import ./sea { Sea, drift_left }
 import ./seam { on_top }
 
 const ticks_per_frame = 2
@@ -51,6 +51,7 @@ pub type Sampler {
 
   // The berg rests until its latest seam has been sewn.
   claim @berg.is_at_rest or @since_seam >= paling_frames
+  claim @rolling_for == 0 or not @berg.is_at_rest
 
 pub fn Sampler.new(hoop: Hoop, seed: u32) -> Sampler {
   var rng = random.new(seed)
@@ -90,6 +91,12 @@ pub fn Sampler.advance(edit self) {
   // It keeps every seam that it had.
   claim identical(@berg.seams.first_items((old @berg).seams.size), (old @berg).seams[..])
 
+  // Every frame brings the end nearer.
+  claim @rehearsal.film.size == (old @rehearsal).film.size
+  claim (old self).is_finished()
+    or @place.at > (old @place).at
+    or (@place.at == (old @place).at and frames_to_wait(self) < frames_to_wait(old self))
+
   @frame += 1
   @since_seam += 1
   @since_stitch += 1
@@ -113,7 +120,20 @@ pub fn Sampler.is_finished(self) -> Bool {
 }
 
 pub fn Sampler.skip_to_end(edit self) {
-  while not @is_finished() { @advance() }
+  claim terminates
+
+  while not @is_finished() {
+    decreases (@rehearsal.film.size - @place.at, frames_to_wait(self))
+
+    @advance()
+  }
+}
+
+// No more frames than this can pass before a resting berg melts, or the sampler is finished.
+spec fn frames_to_wait(sampler: Sampler) -> Int {
+  max(paling_frames - sampler.since_seam, 0)
+    + max(melting_frames - sampler.since_stitch, 0)
+    + drift_left(sampler.sea)
 }
 
 fn Sampler.melt_if_due(edit self) {
@@ -134,6 +154,7 @@ fn Sampler.melt_if_due(edit self) {
 
 fn Sampler.sway(edit self) {
   proved require not @berg.is_at_rest
+  claim @place.at > (old @place).at
 
   seams = @berg.seams.size
 

@@ -102,6 +102,13 @@ pub fn Sea.release(edit self, square: Spot, seam: Int?, berg: [Spot]) {
   @threads.push(Thread { seam, start, berth })
 }
 
+// The frames for which the threads have yet to drift, added up.
+pub spec fn drift_left(sea: Sea) -> Int {
+  claim result >= 0
+
+  sea.threads.sum(thread => max(drift_frames - thread.age, 0))
+}
+
 // Lets one frame pass.
 pub fn Sea.drift(edit self) {
   claim @threads.size == (old @threads).size
@@ -110,6 +117,8 @@ pub fn Sea.drift(edit self) {
   claim every at, thread in old @threads {
     @threads[at] == Thread { ..thread, age: thread.age + Int(not thread.has_joined()) }
   }
+
+  claim drift_left(self) <= drift_left(old self) - Int(not (old self).is_calm())
 
   for edit thread in @threads {
     if not thread.has_joined() { thread.age += 1 }
