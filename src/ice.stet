@@ -39,12 +39,24 @@ pub fn Ice.exposure(self, spot: Spot) -> Int {
 // Whether a stitch is on the edge, and could go without splitting the ice. That's so when the ice
 // around it forms a single run, which stays joined without it.
 pub fn Ice.is_loose(self, spot: Spot) -> Bool {
-  claim if result { @stitches.has(spot) }
+  claim if result { @stitches.has(spot) and is_on_edge(self, spot) }
 
   if [0, 2, 4, 6].all(side => @has_neighbor(spot, side)) { return false }
   around = positions.map(position => @has_neighbor(spot, position))
   runs = positions.count(at => around[at] and not around[(at + 1) % 8])
   runs == 1 and @stitches.has(spot)
+}
+
+// Whether any of a spot's four sides is free of ice.
+pub spec fn is_on_edge(ice: Ice, spot: Spot) -> Bool {
+  not (has_stitch(ice, spot.x - 1, spot.y)
+    and has_stitch(ice, spot.x + 1, spot.y)
+    and has_stitch(ice, spot.x, spot.y - 1)
+    and has_stitch(ice, spot.x, spot.y + 1))
+}
+
+spec fn has_stitch(ice: Ice, x: Int, y: Int) -> Bool {
+  any stitch in ice.stitches { stitch.x == x and stitch.y == y }
 }
 
 pub fn Ice.remove(edit self, spot: Spot) {

@@ -2,7 +2,7 @@
 import random
 import ./berg { Berg }
 import ./hoop { Hoop }
-import ./ice { Spot }
+import ./ice { Spot, is_on_edge }
 import ./plan { Plan }
 import ./pose { Pose }
 import ./rehearsal { Rehearsal, is_fit, what_comes_next }
@@ -73,7 +73,13 @@ pub fn Sampler.advance(edit self) {
   claim @berg.ice.stitches.size + @sea.threads.size
     == (old @berg).ice.stitches.size + (old @sea).threads.size
 
-  // That thread has the color of the seam that showed on its stitch.
+  // That stitch was on the edge, and was drawn underwater.
+  claim every stitch in (old @berg).ice.stitches {
+    @berg.ice.stitches.has(stitch)
+      or (is_on_edge((old @berg).ice, stitch) and (old @berg).pose().on_cloth(stitch).y < 0)
+  }
+
+  // Its thread has the color of the seam that showed on its stitch.
   claim every stitch in (old @berg).ice.stitches {
     pose = (old @berg).pose()
     @berg.ice.stitches.has(stitch)
