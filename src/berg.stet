@@ -127,8 +127,6 @@ pub fn Berg.settle(edit self) {
   claim if (old @seams).is_empty() { @seams.size == Int(@is_at_rest) }
 
   for _ in 0..longest_sway {
-    invariant if (old @seams).is_empty() { @seams.size == Int(@is_at_rest) }
-
     if @is_at_rest { return }
     @sway()
   }

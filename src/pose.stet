@@ -62,9 +62,7 @@ pub fn Pose.new(ice: Ice, angle: F64) -> Pose {
   spec drawn = ice.stitches.keys().map(stitch => row_of(pose, stitch))
   prove every at in 0..rows.size { drawn[at] == rows[at] - y }
   prove every other: Row { miss(drawn, 0) <= miss(drawn, other.y) } by {
-    miss_moves_with_the_rows(rows, drawn, y, 0)
     miss_moves_with_the_rows(rows, drawn, y, other.y)
-    prove miss(rows, y) <= miss(rows, Row { y: other.y + y }.y)
   }
 
   pose

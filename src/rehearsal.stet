@@ -51,10 +51,6 @@ pub proof fn what_comes_next(rehearsal: Rehearsal, at: Int) {
     at + 1 < rehearsal.film.size
       and leads_to(berg, rehearsal.film[at + 1], rehearsal.start, rehearsal.melt)
   }
-
-  prove if at + 1 < rehearsal.film.size {
-    leads_to(berg, rehearsal.film[at + 1], rehearsal.start, rehearsal.melt)
-  }
 }
 
 // Returns none unless the berg is at rest, and fit to open with.
@@ -76,7 +72,6 @@ pub fn Rehearsal.after(take self, stitch: Spot) -> Rehearsal? {
 
   // allow(slow-guard): the berg checks every stitch for itself, which costs little beside a sway.
   berg.unpick(stitch)
-  prove melts_to(film[film.size - 1], stitch, berg)
   if not settles_well(hoop, edit berg, edit sways) { return none }
   Rehearsal { hoop, start, melt: melt + [stitch], end: berg, film: proof_only(film + sways) }
 }
@@ -98,16 +93,15 @@ fn settles_well(hoop: Hoop, edit berg: Berg, edit film: ProofOnly<List<Berg>>) -
     invariant identical(berg.ice, (old berg).ice) and is_swaying(film, old berg, berg)
     invariant every at in 0..film.size - 1 { is_fit(hoop, film[at]) }
     invariant berg.is_at_rest or berg.seams.size == seams
-    invariant seams <= berg.seams.size <= seams + 1
     invariant berg.seams.size > seams or looks_right(hoop, berg)
 
     if berg.is_at_rest { break }
     shown_angle = berg.shown_angle
-    spec earlier = berg
     berg.sway()
-    prove sways_to(earlier, berg)
     film = proof_only(film + [berg])
     if berg.is_going_over() { went_over = true }
+
+    // Comparing the bits tells the prover that it's the very same picture, as == wouldn't.
     if berg.shown_angle.bits() == shown_angle.bits() { continue }
 
     // A new seam doesn't show until the needle comes.

@@ -121,7 +121,6 @@ pub fn Sampler.is_finished(self) -> Bool {
 
   claim if result { @berg.seams.size == 6 }
 
-  proof what_comes_next(@rehearsal, @place.at)
   @mood() == :finished
 }
 
