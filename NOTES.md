@@ -13,7 +13,7 @@ None.
 5. Wherever the berg has rested, the waterline leaves a seam in a new color. Old seams turn with
    the ice, and disappear only where it melts, apart from the few stitches that a new slant costs.
 6. A seam that has been sewn shows at least three stitches in every later frame.
-7. Every freed thread joins the waves.
+7. Every freed thread joins the waves, and shows there in the last frame.
 8. Every sampler ends after five rolls and six seams, inside its hoop, and its last frame stays.
 
 ## Other rules
@@ -26,6 +26,7 @@ None.
   takes as long to turn white, and is blue again as soon as it goes under.
 - About half of the berg is always left at the end, or more.
 - Where seams cross, the later one is on top. A thread from a seam keeps its color in the waves.
+- The berg may pass in front of the waves as it rolls, but they keep off the place where it ends up.
 - With 16 colors or none, each seam has a symbol, and ice in the air is `xx` until it dries to `XX`.
 - A terminal that's too small for the hoop is refused with exit code 2, except with `--last`. One
   that doesn't give its size, or can't be drawn on, gets the frames one after another.
