@@ -1,6 +1,7 @@
 // These tests run the real main on a simulated machine.
 import extra/tui
 import server/scenarios { CommandResult, HostProcess, run_command, start_command }
+import /test/frames
 import /test/printed
 
 const small = "--seed 1 --size 21"
@@ -132,5 +133,16 @@ test "the last frame shows every freed thread, in its seam's color" with scenari
     sampler = "--seed 4005368139 --size 21"
     last = run_command("{sampler} --last --color").stdout
     expect printed.fault_with_colors(21, run_command(sampler).stdout, last) == none
+  })
+}
+
+// This one's rose seam was once sewn over 7 of the violet seam's 11 stitches.
+test "most of an old seam still shows when the last one has been sewn" with scenarios {
+  set_time_limit(240s)
+  with_tool(() => {
+    all = frames.read_all(21, run_command("--seed 118 --size 21").stdout)
+    unsewn = all.first_where(frame => frame.seams.size == 6) else never
+    sewn = all.last() else never
+    for seam in 0..5 { expect 2 * sewn.seams[seam] >= unsewn.seams[seam] }
   })
 }
