@@ -11,6 +11,9 @@ const draws = [(21, 16), (22, 6), (24, 4), (27, 4), (31, 2), (34, 2), (41, 1), (
 // This one's fourth seam once went from 26 stitches to 14 as it turned.
 const ragged_seam = (50, 1012870687)
 
+// This one's last seam was once sewn over 8 of another's 14 stitches.
+const covered_seam = (34, 48)
+
 fn report(size: Int, seed: Int) -> Text? {
   program = Env.get("PROGRAM") else panic("stet test --scripts names the program")
   output = exec.output("{program} --seed {seed} --size {size}", timeout: 120s)
@@ -20,7 +23,7 @@ fn report(size: Int, seed: Int) -> Text? {
 
 fn main() -> u8 {
   times = if Env.args() is [word] { word.to_int() else panic("not a number") } else { 1 }
-  var rng = random.new(1), samplers: List<(Int, Int)> = [ragged_seam]
+  var rng = random.new(1), samplers: List<(Int, Int)> = [ragged_seam, covered_seam]
   for (size, count) in draws {
     for _ in 0..count * times { samplers.push_unique((size, rng.below(1 << 32))) }
   }

@@ -6,7 +6,11 @@ import ./melting { rest_frames }
 // How many stitches a seam may gain or lose at a new slant.
 const few = 4
 
-// Each rest leaves its seam on all of the ice at the surface, and changes nothing else.
+// How many stitches of an old seam a new one may cover where they cross.
+const crossing = 3
+
+// Each rest leaves its seam on all of the ice at the surface, and changes nothing else. It may
+// cross an old seam, but not run along it.
 pub fn wrong_sewing(all: [Frame]) -> Text? {
   for frames in all.chunks_by(frame => frame.seams.size) {
     before = frames[0]
@@ -16,6 +20,13 @@ pub fn wrong_sewing(all: [Frame]) -> Text? {
       wanted = if y == before.surface { some(latest) } else { seam }
       if seam == latest or after.ice[(x, y)] != wanted {
         return "seam {latest + 1} isn't sewn along the surface"
+      }
+    }
+
+    for seam in 0..latest {
+      covered = before.seams[seam] - after.seams[seam]
+      if covered > crossing {
+        return "seam {latest + 1} covers {covered} stitches of seam {seam + 1}"
       }
     }
   }

@@ -40,3 +40,13 @@ fn fault_in_sewing(rows: [Str]) -> Text? {
 expect fault_in_sewing(["xxx", "000", "xxx"]) == none
 expect fault_in_sewing(["xxx", "00x", "xxx"]) == "seam 1 isn't sewn along the surface"
 expect fault_in_sewing(["xxx", "000", "0xx"]) == "seam 1 isn't sewn along the surface"
+
+// A whole rest, in which a second seam is sewn over this row at the surface.
+fn fault_in_covering(surface: Str) -> Text? {
+  before = sketch(["xxxxx0", surface, "0xxxxx"])
+  after = sketch(["xxxxx0", "111111", "0xxxxx"])
+  wrong_sewing([Frame { ..before, seams: before.seams + [0] }] + List.filled(59, after))
+}
+
+expect fault_in_covering("x000xx") == none
+expect fault_in_covering("x0000x") == "seam 2 covers 4 stitches of seam 1"
