@@ -11,7 +11,8 @@ None.
 4. In every frame, still or turning, the printed berg is one piece with no holes. Each stitch is
    joined to all the others, and each other square to the outside, by sides or corners.
 5. Wherever the berg has rested, the waterline leaves a seam in a new color. Old seams turn with
-   the ice, and disappear only where it melts, apart from the few stitches that a new slant costs.
+   the ice, and disappear only where it melts, apart from the few stitches that a new slant costs,
+   and up to three that a new seam is sewn across.
 6. A seam that has been sewn shows at least three stitches in every later frame.
 7. Every freed thread joins the waves, and shows there in the last frame.
 8. Every sampler ends after five rolls and six seams, inside its hoop, and its last frame stays.

@@ -39,7 +39,7 @@ test "the smallest berg has enough left for its last rolls, so that no other has
 
 test "the search carves another berg when one won't do, but no more than it may" {
   set_time_limit(120s)
-  var rng = random.new(18), same_rng = random.new(18)
+  var rng = random.new(17), same_rng = random.new(17)
   expect Plan(Hoop { size: 22 }, edit rng, most_bergs: 1) fails NoPlan {}
   expect Plan(Hoop { size: 22 }, edit same_rng, most_bergs: 2) succeeds
 }

@@ -77,7 +77,8 @@ pub fn Rehearsal.after(take self, stitch: Spot) -> Rehearsal? {
 }
 
 // Lets the berg come to rest, and returns whether that's fit to play. It has to look right all the
-// way, gain a seam if and only if it's seen to go over, and then float right.
+// way, gain a seam if and only if it's seen to go over, spare the old seams with that one, and
+// then float right.
 fn settles_well(hoop: Hoop, edit berg: Berg, edit film: ProofOnly<List<Berg>>) -> Bool {
   claim identical(berg.ice, (old berg).ice) and 0 <= berg.seams.size - (old berg).seams.size <= 1
   claim if result { berg.is_at_rest and is_swaying(film, old berg, berg) }
@@ -110,7 +111,7 @@ fn settles_well(hoop: Hoop, edit berg: Berg, edit film: ProofOnly<List<Berg>>) -
   }
 
   if not berg.is_at_rest or went_over != (berg.seams.size > seams) { return false }
-  if went_over and not looks_right(hoop, berg) { return false }
+  if went_over and not (looks_right(hoop, berg) and spares_old_seams(berg)) { return false }
   floats_right(berg)
 }
 
@@ -157,6 +158,18 @@ pub fn seam_lengths(seams: [Seam], pose: Pose, squares: [Spot]) -> List<Int> {
 fn keeps_lengths(before: [Int], after: [Int]) -> Bool {
   for at, length in after {
     if 10 * (min(length, before[at]) + 4) < 7 * max(length, before[at]) { return false }
+  }
+
+  true
+}
+
+// Whether the latest seam only crosses the older ones. If it covers more than three stitches of
+// one, it's running along it, and that seam would vanish where nothing has melted.
+fn spares_old_seams(berg: Berg) -> Bool {
+  (pose, squares) = (berg.pose(), berg.squares())
+  sewn = seam_lengths(berg.seams, pose, squares)
+  for at, length in seam_lengths(berg.seams[..berg.seams.size - 1], pose, squares) {
+    if length - sewn[at] > 3 { return false }
   }
 
   true
