@@ -82,3 +82,23 @@ test "once the needle has passed, each stitch is printed with the seam that the 
     }
   }
 }
+
+// The escape codes of each cell's style, row by row.
+fn styles(sampler: Sampler, palette: ColorSupport) -> List<List<Text>> {
+  lines(sampler, palette).map(line => {
+    var cells = List<Text>()
+    for run in line.split_text("\u{1b}[") {
+      (codes, marks) = run.cut('m')
+      cells.grow_by((marks else run).char_count(), if marks is none { "0" } else { "{codes}" })
+    }
+
+    cells
+  })
+}
+
+test "in 16 colors, violet isn't the ice's blue, and flame isn't poppy's red" {
+  key = styles(played(9999), :ansi16).filter_map(row => row.get(44))
+  expect key.size == 6
+  expect key[Int(Floss.violet)] != "0;1;94"
+  expect key[Int(Floss.flame)] != key[Int(Floss.poppy)]
+}
