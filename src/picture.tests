@@ -102,3 +102,48 @@ test "in 16 colors, violet isn't the ice's blue, and flame isn't poppy's red" {
   expect key[Int(Floss.violet)] != "0;1;94"
   expect key[Int(Floss.flame)] != key[Int(Floss.poppy)]
 }
+
+// The color of a style's text. Many terminals show a bold one of the first eight as its bright
+// twin.
+fn ink(codes: Str) -> Text {
+  match codes.split(';').list()[..] {
+    ["0", "1", basic, ..] if basic.size == 2 => "9{basic[1..]}"
+    ["0", "1", ..] => ink("0;{codes[4..]}")
+    ["0", "38", "5", number, ..] => "5;{number}"
+    ["0", "38", "2", red, green, blue, ..] => "2;{red};{green};{blue}"
+    ["0", basic, ..] => "{basic}"
+    else => panic("a stitch or a thread has no color")
+  }
+}
+
+// The cell of each stitch and thread that shows, and the seam that it belongs to.
+fn yarn(sampler: Sampler) -> Map<(Int, Int), Int?> {
+  var cells = Map.of(sampler.sea.threads, thread => (thread.cell(), thread.seam))
+  pose = sampler.berg.pose()
+  for square in sampler.berg.squares() {
+    (column, row) = sampler.hoop.cell_of(square)
+    for half in 0..2 { cells[(column + half, row)] = sampler.seam_at(pose, square) }
+  }
+
+  needle = sampler.hoop.cell_of(Spot { x: sampler.needle_x(), y: surface_row })
+  cells.retain((cell, _) => cell != needle and sampler.hoop.is_cloth(cell.0, cell.1))
+  cells
+}
+
+test "on any color terminal, no seam or its threads shares a color with another, or with the ice" {
+  set_time_limit(120s)
+  palette = each(ColorSupport.ansi16, ColorSupport.ansi256, ColorSupport.true_color)
+  var sampler = played(0), owners = Map<Text, Int?>()
+  while not sampler.is_finished() {
+    sampler.advance()
+    if sampler.frame % 5 != 0 { continue }
+    cells = styles(sampler, palette)
+    for (column, row), seam in yarn(sampler) {
+      shown = ink(cells[row][column])
+      owner = owners.get_or_insert(shown, seam)
+      expect (shown, owner) == (shown, seam)
+    }
+  }
+
+  expect Set.of(owners.values()).size == Floss.all.size + 1
+}
