@@ -4,6 +4,7 @@ import extra/tui { Color, Frame, Style }
 import ./ice { Spot, nearest }
 import ./pose { surface_row }
 import ./sampler { Mood, Sampler }
+import ./sea { Thread }
 
 // What the picture needs besides the hoop: a row above it for the title, and a key on its right.
 pub const title_rows = 1
@@ -14,14 +15,15 @@ const cross = "××"
 type Dye = (u8, u8, u8)
 
 // The seams' threads, in the order that they're used. With few colors or none, each is shown by its
-// symbol, as on a cross-stitch chart.
-table Floss | dye: Dye        | symbol: Str {
-  poppy     | (255, 60, 48)   | "@@"
-  gold      | (255, 212, 24)  | "##"
-  mint      | (64, 232, 160)  | "OO"
-  violet    | (184, 120, 255) | "%%"
-  flame     | (255, 140, 40)  | "$$"
-  rose      | (255, 140, 208) | "&&"
+// symbol, as on a cross-stitch chart. Of 16 colors, the nearest to its dye may be the ice's or
+// another seam's, so each names its own.
+table Floss | dye: Dye        | symbol: Str | of_sixteen: u8 {
+  poppy     | (255, 60, 48)   | "@@"        | 9
+  gold      | (255, 212, 24)  | "##"        | 11
+  mint      | (64, 232, 160)  | "OO"        | 10
+  violet    | (184, 120, 255) | "%%"        | 5
+  flame     | (255, 140, 40)  | "$$"        | 3
+  rose      | (255, 140, 208) | "&&"        | 13
 }
 
 const snow: Dye = (250, 253, 255)
@@ -64,7 +66,7 @@ pub fn lines(sampler: Sampler, palette: ColorSupport) -> List<Text> {
   var frame = Frame.new((2 * size + key_columns, title_rows + size))
   sampler.hoop.draw(edit frame)
   draw_stars(edit frame, sampler)
-  draw_sea(edit frame, sampler)
+  draw_sea(edit frame, sampler, is_chart)
   draw_berg(edit frame, sampler, is_chart)
   draw_labels(edit frame, sampler, is_chart)
   var rows = frame.runs()
@@ -80,13 +82,10 @@ pub fn lines(sampler: Sampler, palette: ColorSupport) -> List<Text> {
 }
 
 // Puts one character on the bare cloth. Whatever is behind the wood is left out.
-fn embroider(edit frame: Frame, sampler: Sampler, cell: (Int, Int), mark: Str, dye: Dye) {
+fn embroider(edit frame: Frame, sampler: Sampler, cell: (Int, Int), mark: Str, ink: Color) {
   (column, row) = cell
   if not sampler.hoop.is_cloth(column, row) { return }
-  frame.put(column, row, mark, Style {
-    color: color(dye),
-    background: sampler.hoop.cloth_color(row),
-  })
+  frame.put(column, row, mark, Style { color: ink, background: sampler.hoop.cloth_color(row) })
 }
 
 // Where the stars are, in hundredths of the hoop's width and height.
@@ -97,30 +96,37 @@ fn draw_stars(edit frame: Frame, sampler: Sampler) {
   for at, (across, down) in stars {
     mark = if (sampler.frame / 16 + at) % 3 == 0 { "+" } else { "·" }
     cell = (2 * size * across / 100, title_rows + size * down / 100)
-    embroider(edit frame, sampler, cell, mark, starlight)
+    embroider(edit frame, sampler, cell, mark, color(starlight))
   }
 }
 
-fn draw_sea(edit frame: Frame, sampler: Sampler) {
+fn draw_sea(edit frame: Frame, sampler: Sampler, is_chart: Bool) {
   (_, surface) = sampler.hoop.cell_of(Spot { x: 0, y: surface_row })
   swell = sampler.frame / 5
   for column in 0..2 * sampler.hoop.size {
     if (column - swell).floor_mod(3) != 0 {
-      embroider(edit frame, sampler, (column, surface), "━", foam)
+      embroider(edit frame, sampler, (column, surface), "━", color(foam))
     }
   }
 
   for thread in sampler.sea.threads {
     (column, row) = thread.cell()
-    dye = thread.seam.map(seam => Floss.all[seam].dye)
-    if thread.has_joined() {
-      mark = if (column + 2 * row - swell).floor_mod(12) < 6 { "~" } else { "─" }
-      embroider(edit frame, sampler, (column, row), mark, mix(wave, dye else wave, 0.6))
+    mark = if thread.has_joined() {
+      if (column + 2 * row - swell).floor_mod(12) < 6 { "~" } else { "─" }
     } else {
-      mark = ["(", "s", ")", "s"][(column + row + sampler.frame / 3).floor_mod(4)]
-      embroider(edit frame, sampler, (column, row), mark, dye else foam)
+      ["(", "s", ")", "s"][(column + row + sampler.frame / 3).floor_mod(4)]
     }
+
+    embroider(edit frame, sampler, (column, row), mark, thread_color(thread, is_chart))
   }
+}
+
+// The water tints a thread that has joined the waves, if there are enough colors for that.
+fn thread_color(thread: Thread, is_chart: Bool) -> Color {
+  seam = thread.seam else return color(if thread.has_joined() { wave } else { foam })
+  floss = Floss.all[seam]
+  if is_chart { return :numbered(floss.of_sixteen) }
+  color(if thread.has_joined() { mix(wave, floss.dye, 0.6) } else { floss.dye })
 }
 
 fn draw_berg(edit frame: Frame, sampler: Sampler, is_chart: Bool) {
@@ -149,7 +155,12 @@ fn draw_berg(edit frame: Frame, sampler: Sampler, is_chart: Bool) {
 }
 
 fn draw_seam_stitch(edit frame: Frame, column: Int, row: Int, floss: Floss, is_chart: Bool) {
-  frame.put(column, row, if is_chart { floss.symbol } else { cross }, stitched(floss.dye, 0.68))
+  if is_chart {
+    // It isn't bold, since many terminals would brighten violet to rose, and flame to gold.
+    frame.put(column, row, floss.symbol, Style { color: :numbered(floss.of_sixteen) })
+  } else {
+    frame.put(column, row, cross, stitched(floss.dye, 0.68))
+  }
 }
 
 fn ice_style(sampler: Sampler, stitch: Spot, square: Spot) -> Style {

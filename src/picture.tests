@@ -107,8 +107,8 @@ test "in 16 colors, violet isn't the ice's blue, and flame isn't poppy's red" {
 // twin.
 fn ink(codes: Str) -> Text {
   match codes.split(';').list()[..] {
-    ["0", "1", basic, ..] if basic.size == 2 => "9{basic[1..]}"
-    ["0", "1", ..] => ink("0;{codes[4..]}")
+    ["0", "1", "38", ..] => ink("0;{codes[4..]}")
+    ["0", "1", basic, ..] => "9{basic[1..]}"
     ["0", "38", "5", number, ..] => "5;{number}"
     ["0", "38", "2", red, green, blue, ..] => "2;{red};{green};{blue}"
     ["0", basic, ..] => "{basic}"
