@@ -147,3 +147,13 @@ test "on any color terminal, no seam or its threads shares a color with another,
 
   expect Set.of(owners.values()).size == Floss.all.size + 1
 }
+
+// Otherwise white ice would vanish on a terminal whose own background is white.
+test "on any color terminal, every stitch and thread has cloth behind it" {
+  palette = each(ColorSupport.ansi16, ColorSupport.ansi256, ColorSupport.true_color)
+  sampler = played(9999)
+  cells = styles(sampler, palette)
+  for (column, row), _ in yarn(sampler) {
+    expect cells[row][column].contains(";48;") or cells[row][column].ends_with(";40")
+  }
+}
