@@ -29,7 +29,7 @@ None.
 - Where seams cross, the later one is on top. A thread from a seam keeps its color in the waves.
 - The berg may pass in front of the waves as it rolls, but they keep off the place where it ends up.
 - With 16 colors or none, each seam has a symbol, and ice in the air is `xx` until it dries to `XX`.
-- With 16 colors, each seam still has a color of its own, and its threads keep that untinted.
+- With 16 colors, the cloth is black. Each seam still has a color of its own, which its threads keep.
 - A terminal that's too small for the hoop is refused with exit code 2, except with `--last`. One
   that doesn't give its size, or can't be drawn on, gets the frames one after another.
 - A file or a pipe gets a hoop of 34 rows, which is 80 columns wide. Prompts and complaints stay out

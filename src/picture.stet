@@ -71,10 +71,12 @@ pub fn lines(sampler: Sampler, palette: ColorSupport) -> List<Text> {
   draw_labels(edit frame, sampler, is_chart)
   var rows = frame.runs()
 
-  // In 16 colors, the cloth and the ice would be the same blue.
+  // In 16 colors, the cloth and the ice would be the same blue, so the cloth is black.
   if is_chart {
     for edit runs in rows {
-      for edit run in runs { run.style.background = :usual }
+      for edit run in runs {
+        if run.style.background != :usual { run.style.background = :black }
+      }
     }
   }
 
@@ -157,7 +159,10 @@ fn draw_berg(edit frame: Frame, sampler: Sampler, is_chart: Bool) {
 fn draw_seam_stitch(edit frame: Frame, column: Int, row: Int, floss: Floss, is_chart: Bool) {
   if is_chart {
     // It isn't bold, since many terminals would brighten violet to rose, and flame to gold.
-    frame.put(column, row, floss.symbol, Style { color: :numbered(floss.of_sixteen) })
+    frame.put(column, row, floss.symbol, Style {
+      color: :numbered(floss.of_sixteen),
+      background: :black,
+    })
   } else {
     frame.put(column, row, cross, stitched(floss.dye, 0.68))
   }
