@@ -1,7 +1,12 @@
 # Notes
 
 ## Open questions
-None.
+- What should happen if the window shrinks during a sampler? Today the hoop keeps its size, so the
+  frames wrap and scroll, the last one too. It could be cropped, or wait for the window to grow.
+- Should the title give the size too? A number only stitches the same sampler at the same size, and
+  a file gets 34 rows, so to keep the one that you watched, you have to count its rows.
+- Should `q` work while it's playing? Today lines are only read at the prompt, so one that's typed
+  after Enter is left for the shell, and only Ctrl-C stops the play.
 
 ## Rules that must always hold
 1. The berg turns only when its shape has put it off balance, and a balanced berg stays put.
@@ -25,6 +30,7 @@ None.
 - Four samplers keep their first frames: 6 at size 26, 74 and 1 at size 34, and 24 at size 21.
 - The water only unpicks while the berg is still, and waits five seconds after each roll. Wet ice
   takes as long to turn white, and is blue again as soon as it goes under.
+- As a stitch melts, the berg may shift by a square, to stay in the middle and nine tenths under.
 - About half of the berg is always left at the end, or more.
 - Where seams cross, the later one is on top. A thread from a seam keeps its color in the waves.
 - The berg may pass in front of the waves as it rolls, but they keep off the place where it ends up.
