@@ -3,6 +3,7 @@ import extra/tui
 import server/scenarios { CommandResult, HostProcess, run_command, start_command }
 import /test/frames
 import /test/printed
+import /test/viewer { Rows, Viewer, captioned, complaint, film, prompt, rows_of }
 
 const small = "--seed 1 --size 21"
 const frame_lines = 23
@@ -144,5 +145,63 @@ test "most of an old seam still shows when the last one has been sewn" with scen
     unsewn = all.first_where(frame => frame.seams.size == 6) else never
     sewn = all.last() else never
     for seam in 0..5 { expect 2 * sewn.seams[seam] >= unsewn.seams[seam] }
+  })
+}
+
+const watched = "--seed 1 --size 26"
+
+// The frames that a pipe gets of that sampler.
+fn piped_frames(input: Str) -> List<Rows> {
+  rows_of(run_command(watched, input: input).stdout).chunks(28).map(frame => copy frame)
+}
+
+// It has played for just over a second, and frame 12 is showing.
+fn playing() -> Viewer {
+  var user = Viewer(watched, 80, 30)
+  user.type_line("")
+  user.watch(1040ms)
+  user
+}
+
+test "q during play quits, and leaves the frame that was showing" with scenarios {
+  set_time_limit(120s)
+  with_tool(() => {
+    var user = playing()
+    showing = user.window()
+    user.type_line("q")
+    expect user.process.exit_code() == 0
+    expect user.window() == showing
+  })
+}
+
+test "Enter during play pauses, and a number plays on from there" with scenarios {
+  set_time_limit(120s)
+  with_tool(() => {
+    all = piped_frames("15\nq\n")
+    var user = playing()
+    user.type_line("")
+    user.watch(5s)
+    expect user.window() == captioned(all[12], prompt)
+    user.type_line("3")
+    user.watch(5s)
+    expect user.seen.last_items(4) == all[13..] + [captioned(all[15], prompt)]
+    expect film(user.seen) == film(all)
+  })
+}
+
+test "a mistyped line during play is reported, and play goes on to the last frame" with scenarios {
+  set_time_limit(240s)
+  with_tool(() => {
+    all = piped_frames("")
+    var user = playing()
+    user.type_line("mend")
+    user.watch(500ms)
+    expect user.window() == captioned(all[18], complaint)
+    user.watch(1s)
+    expect user.window() == all[30]
+    user.watch(5m)
+    expect user.process.exit_code() == 0
+    expect user.window() == all.last()
+    expect film(user.seen) == film(all)
   })
 }
