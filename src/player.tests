@@ -1,0 +1,145 @@
+// Viewers do things at random, and what they see is compared with a plain model of the rules.
+import random
+import server/scenarios
+import /test/viewer { Rows, Viewer, complaint, film, prompt, rows_of }
+import ./hoop { Hoop }
+import ./picture
+
+// The frames are slow, so that a viewer can act, and see what comes of it, between two of them.
+const frame_time = 2s
+
+// A viewer comes in at the first frame, just before a seam is sewn, or near the end.
+fn find_openings() -> List<Sampler> {
+  var sampler = Sampler(Hoop { size: 21 }, 1)
+  var all: List<Sampler> = [sampler]
+  while not sampler.is_finished() {
+    sampler.advance()
+    all.push(sampler)
+  }
+
+  sewing = all.find_where(frame => frame.berg.seams.size == 2) else never
+  [all[0], all[sewing - 3], all[all.size - 12]]
+}
+
+table Line | text: Str {
+  enter    | ""
+  play     | "p"
+  roll     | "r"
+  zero     | "0"
+  three    | "3"
+  end      | "e"
+  quit     | "q"
+  mistake  | "mend"
+  ramble   | "a line that is too long for the window, and so wraps around and scrolls it twice"
+}
+
+type Action = type_line(Line) | watch(frames: Int)
+
+fn any_action(edit rng: random.Rng) -> Action {
+  match rng.below(4) {
+    0 => :watch(rng.choice([1, 4, 70]) else never)
+    else => :type_line(rng.choice(Line.all) else never)
+  }
+}
+
+type Model {
+  sampler: Sampler,
+  // The frame at which the prompt comes back.
+  stop: Int,
+  has_quit: Bool = false,
+  // Every frame that should have been drawn so far.
+  frames: List<Rows> = [],
+}
+
+fn Model.is_playing(self) -> Bool { not @has_exited() and @sampler.frame < @stop }
+fn Model.has_exited(self) -> Bool { @has_quit or @sampler.is_finished() }
+
+fn Model.window(self, is_complaining: Bool = false) -> Rows {
+  caption = if is_complaining {
+    complaint
+  } else if @sampler.frame == @stop and not @sampler.is_finished() {
+    prompt
+  } else {
+    picture.caption(@sampler.mood())
+  }
+
+  rows_of("{picture.lines(@sampler, :plain).join("\n")}\n{caption}")
+}
+
+fn end_of_next_roll(take sampler: Sampler) -> Int {
+  while sampler.mood() == :resting { sampler.advance() }
+  while sampler.mood() is not (:resting | :finished) { sampler.advance() }
+  while sampler.mood() == :resting { sampler.advance() }
+  sampler.frame
+}
+
+fn Model.hear(edit self, line: Line) {
+  now = @sampler.frame
+  match line {
+    :enter => @stop = if @stop == now { Int.max_value() } else { now }
+    :play => @stop = Int.max_value()
+    :roll => @stop = end_of_next_roll(@sampler)
+    :zero => @stop = now
+    :three => @stop = now + 3
+    :end => {
+      @sampler.skip_to_end()
+      @frames.push(@window())
+    }
+    :quit => @has_quit = true
+    :mistake | :ramble => {}
+  }
+}
+
+fn Model.play(edit self, frames: Int) {
+  for _ in 0..frames {
+    if not @is_playing() { return }
+    @sampler.advance()
+    @frames.push(@window())
+  }
+}
+
+// Each action comes halfway between two frames.
+fn act(edit user: Viewer, edit model: Model, action: Action) {
+  was_playing = model.is_playing()
+  if action is :type_line(line) {
+    user.type_line(line.text)
+    model.hear(line)
+  }
+
+  user.watch(500ms)
+  expect user.window() == model.window(is_complaining: action is :type_line(:mistake | :ramble))
+  frames = if action is :watch(count) { count } else { 1 }
+  user.watch(frame_time * frames - 500ms + if was_playing { 0s } else { frame_time / 2 })
+  model.play(frames)
+  expect user.window() == model.window()
+  expect user.process.exit_code() == if model.has_exited() { some(0) } else { none }
+}
+
+fn play_slowly(take sampler: Sampler) -> u8 {
+  run(edit sampler, Screen { palette: :plain, is_in_place: true, frame_time }) catch _ { return 1 }
+  0
+}
+
+// The window only just fits, so that each line that's typed scrolls it.
+fn check_viewing(sampler: Sampler, actions: [Action]) {
+  scenarios.run(() => play_slowly(sampler), autostart: false, () => {
+    var user = Viewer("", 54, 24), model = Model { sampler, stop: sampler.frame }
+    model.frames.push(model.window())
+    for action in actions {
+      if not model.has_exited() { act(edit user, edit model, action) }
+    }
+
+    expect film(user.seen) == film(model.frames)
+  })
+}
+
+// It draws its own cases, since a sampler takes too long to plan again for each one.
+test "whatever a viewer does, they see the right frames and nothing else" with scenarios {
+  set_time_limit(240s)
+  var rng = random.new(1)
+  for sampler in find_openings() {
+    for _ in 0..30 {
+      check_viewing(sampler, List.filled_by(12, _ => any_action(edit rng)))
+    }
+  }
+}
