@@ -5,8 +5,6 @@
   frames wrap and scroll, the last one too. It could be cropped, or wait for the window to grow.
 - Should the title give the size too? A number only stitches the same sampler at the same size, and
   a file gets 34 rows, so to keep the one that you watched, you have to count its rows.
-- Should `q` work while it's playing? Today lines are only read at the prompt, so one that's typed
-  after Enter is left for the shell, and only Ctrl-C stops the play.
 
 ## Rules that must always hold
 1. The berg turns only when its shape has put it off balance, and a balanced berg stays put.
@@ -21,6 +19,8 @@
 6. A seam that has been sewn shows at least three stitches in every later frame.
 7. Every freed thread joins the waves, and shows there in the last frame.
 8. Every sampler ends after five rolls and six seams, inside its hoop, and its last frame stays.
+9. Pausing and mistyping never change the sampler: it has the same frames in the same order, and
+   the same last frame.
 
 ## Other rules
 - A lean of up to 23 degrees counts as the same rest, and leaves no new seam.
@@ -40,4 +40,8 @@
   that doesn't give its size, or can't be drawn on, gets the frames one after another.
 - A file or a pipe gets a hoop of 34 rows, which is 80 columns wide. Prompts and complaints stay out
   of it.
-- A line that isn't a command is reported, and the program asks again.
+- A line that isn't a command is reported, and the program asks again or plays on. Where frames are
+  drawn in place, the report stands in for the caption for a second, but never in the last frame.
+- Enter at the prompt plays to the end, even if it was an `r` or a number that was paused.
+- Lines that are typed after Ctrl-D are still obeyed. One that comes along with the last frame is
+  dropped, and one that comes after `q` is left for the shell.

@@ -48,11 +48,11 @@ fn main() -> u8 {
     return io.report(1, "iceberg: no berg would roll five times, so try another --seed")
   }
 
-  output = Screen {
+  output = Screen(
     palette: if options.color { :true_color } else { palette },
-    is_in_place,
-    frame_time: if Terminal.is_terminal(:output) { 1s / options.speed } else { none },
-  }
+    is_in_place: is_in_place,
+    frame_time: if Terminal.is_terminal(:output) { 1s / options.speed } else { 0s },
+  )
 
   if options.last {
     sampler.skip_to_end()
@@ -61,6 +61,6 @@ fn main() -> u8 {
   }
 
   if is_in_place and window is some((_, rows)) { screen.make_room(rows) }
-  player.run(edit sampler, output) catch e { return io.report(1, "iceberg: {e}") }
+  player.run(sampler, output) catch e { return io.report(1, "iceberg: {e}") }
   0
 }

@@ -1,62 +1,145 @@
 // Plays a sampler as the viewer asks, by one command on each line of standard input.
 import io
+import tasks
 import ./sampler { Sampler }
 import ./screen { Screen }
 
-type Command = play | roll | frames(u64) | end | quit
-
 const choices = "Enter: play  r: roll  N: N frames  e: end  q: quit"
 
-fn parse(line: [u8]) -> Command? {
+// No wait is longer than this, so that the screen is kept up to date.
+const longest_wait = 100ms
+
+// What the player is doing, which the latest command decides.
+type Goal = ask | play | roll(old_seams: Int) | frames(start: Int, count: u64) | end | quit
+
+fn pause_at(sampler: Sampler) -> Goal { :frames(sampler.frame, 0) }
+
+// Whether it's time for the prompt.
+fn Goal.is_reached(self, sampler: Sampler) -> Bool {
+  match self {
+    :ask => true
+    :roll(old_seams) => sampler.berg.seams.size > old_seams and sampler.mood() != :resting
+    :frames(start, count) => u64(sampler.frame - start) >= count
+    :play | :end | :quit => false
+  }
+}
+
+// The goal that a line puts in this one's place, or none if the line isn't a command.
+fn Goal.after_line(self, line: [u8], sampler: Sampler) -> Goal? {
   match (try line.utf8()).trim().lower_ascii() {
+    "" if not @is_reached(sampler) => pause_at(sampler)
     "" | "p" | "play" => :play
-    "r" | "roll" => :roll
+    "r" | "roll" => :roll(sampler.berg.seams.size)
     "e" | "end" => :end
     "q" | "quit" => :quit
-    word => :frames(try word.to_u64())
+    word => :frames(sampler.frame, try word.to_u64())
   }
+}
+
+type Player {
+  sampler: Sampler,
+  screen: Screen,
+  input: io.Reader,
+  // Whether lines are obeyed as they're typed. Otherwise each waits for its turn at the prompt.
+  is_live: Bool,
+  goal: Goal,
+  next_frame_at: MonotonicTime = MonotonicTime.distant_past(),
 }
 
 // Shows the first frame, and then obeys commands until the last frame or a quit. When the input
 // ends, the rest of the sampler plays by itself.
-pub fn run(edit sampler: Sampler, screen: Screen) {
-  var input = io.stdin()
-  screen.show(sampler)
-  while not sampler.is_finished() {
-    screen.prompt(sampler, choices)
-    line = input.read_line() else []
-    command = parse(line) else {
-      screen.complain(sampler, "That isn't one of the commands.")
-      continue
-    }
+pub fn run(take sampler: Sampler, take screen: Screen) {
+  is_live = Terminal.is_terminal(:input) and Terminal.is_terminal(:output)
+  goal = pause_at(sampler)
+  var player = Player { sampler, screen, input: io.stdin(), is_live, goal }
+  player.play()
+}
 
-    match command {
-      :play => play_until(edit sampler, screen, _ => false)
-      :roll => {
-        seams = sampler.berg.seams.size
-        play_until(
-          edit sampler,
-          screen,
-          now => now.berg.seams.size > seams and now.mood() != :resting,
-        )
-      }
-      :frames(count) => {
-        start = sampler.frame
-        play_until(edit sampler, screen, now => u64(now.frame - start) >= count)
-      }
-      :end => {
-        sampler.skip_to_end()
-        screen.show(sampler)
-      }
-      :quit => return
+fn Player.play(edit self) {
+  @show_frame()
+  while @goal != :quit {
+    @screen.refresh(@sampler)
+    time_left = @next_frame_at - Clock.monotonic()
+    if @sampler.is_finished() {
+      // A line that came in along with the last frame mustn't be left for the shell.
+      if not (@is_live and @listen(10ms)) { return }
+    } else if @goal == :ask {
+      @wait(longest_wait)
+      @next_frame_at = Clock.monotonic() + @screen.frame_time
+    } else if @goal.is_reached(@sampler) {
+      @goal = :ask
+      @screen.prompt(@sampler, choices)
+    } else if @goal == :end {
+      @sampler.skip_to_end()
+      @show_frame()
+    } else if time_left > 0s {
+      @wait(min(time_left, longest_wait))
+    } else {
+      @sampler.advance()
+      @show_frame()
     }
   }
 }
 
-fn play_until(edit sampler: Sampler, screen: Screen, should_pause: fn(Sampler) -> Bool) {
-  while not sampler.is_finished() and not should_pause(sampler) {
-    screen.wait_for_next_frame()
-    sampler.advance()
-    screen.show(sampler)
+fn Player.show_frame(edit self) {
+  @screen.show(@sampler)
+  @next_frame_at = Clock.monotonic() + @screen.frame_time
+}
+
+// Lets some time pass, or less if a line can be read and one comes.
+fn Player.wait(edit self, time: Duration) {
+  if @is_live or (@goal == :ask and not @screen.is_complaining()) {
+    _ = @listen(time)
+  } else {
+    _ = tasks.sleep(time)
   }
+}
+
+// Obeys a line if one comes in time, and says whether one did.
+fn Player.listen(edit self, time: Duration) -> Bool {
+  heard = next_line(edit @input, time)
+  match heard {
+    :line(line) => @obey(line)
+    :end_of_input => if @goal != :end { @pursue(:play) }
+    :nothing => {}
+  }
+
+  heard is :line(_)
+}
+
+fn Player.obey(edit self, line: [u8]) {
+  goal = @goal.after_line(line, @sampler)
+  @pursue(goal else @goal)
+  if @is_live { @screen.wipe_typing(@sampler) }
+  if goal is none {
+    @screen.complain(@sampler, "That isn't one of the commands.")
+    if @goal == :ask { @screen.prompt(@sampler, choices) }
+  }
+}
+
+fn Player.pursue(edit self, goal: Goal) {
+  @goal = goal
+  if goal is not (:ask | :quit) { @screen.drop_prompt() }
+}
+
+type Heard = line(List<u8>) | end_of_input | nothing
+
+fn next_line(edit input: io.Reader, time: Duration) -> Heard {
+  tasks.limit_waits(time, () => {
+    line = input.read_line() catch e {
+      if tasks.is_canceled() { return Heard.nothing }
+      fail e
+    }
+
+    if line is some(bytes) { return Heard.line(bytes) }
+
+    // More can be typed after Ctrl-D. The sleep stops a terminal that has ended for good from being
+    // read in a busy loop.
+    if Terminal.is_terminal(:input) {
+      input = io.stdin()
+      _ = tasks.sleep(time)
+    }
+
+    Heard.end_of_input
+  })
 }

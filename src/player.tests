@@ -115,8 +115,8 @@ fn act(edit user: Viewer, edit model: Model, action: Action) {
   expect user.process.exit_code() == if model.has_exited() { some(0) } else { none }
 }
 
-fn play_slowly(take sampler: Sampler) -> u8 {
-  run(edit sampler, Screen { palette: :plain, is_in_place: true, frame_time }) catch _ { return 1 }
+fn play_slowly(take sampler: Sampler, is_in_place: Bool = true) -> u8 {
+  run(sampler, Screen(:plain, is_in_place, frame_time)) catch _ { return 1 }
   0
 }
 
@@ -142,4 +142,83 @@ test "whatever a viewer does, they see the right frames and nothing else" with s
       check_viewing(sampler, List.filled_by(12, _ => any_action(edit rng)))
     }
   }
+}
+
+// Runs a scene on the last 12 frames of a sampler, and gives it those frames.
+fn near_the_end(is_in_place: Bool, scene: fn([Rows])) {
+  sampler = find_openings()[2]
+  var model = Model { sampler, stop: Int.max_value() }
+  model.frames.push(model.window())
+  model.play(11)
+  scenarios.run(
+    () => play_slowly(sampler, is_in_place),
+    autostart: false,
+    () => scene(model.frames),
+  )
+}
+
+test "the end of the input never pauses or hurries the play" with scenarios {
+  set_time_limit(120s)
+  near_the_end(is_in_place: true, all => {
+    for line in ["", "0", "3"] {
+      var user = Viewer("", 54, 24)
+      user.type_line(line)
+      user.process.close_input()
+      user.watch(21s)
+      expect user.window() == all[10]
+      user.watch(2s)
+      expect user.process.exit_code() == 0 and film(user.seen) == film(all)
+    }
+  })
+}
+
+test "typing at the last moment doesn't spoil the last frame" with scenarios {
+  set_time_limit(120s)
+  near_the_end(is_in_place: true, all => {
+    for moment in [21_900ms, 22s] {
+      var user = Viewer("", 54, 24)
+      user.type_line("")
+      user.watch(moment)
+      user.type_line("mend")
+      user.watch(500ms)
+      expect user.process.exit_code() == 0 and user.window() == all[11]
+    }
+  })
+}
+
+test "half a line holds up no frames, and is obeyed once it's whole" with scenarios {
+  set_time_limit(120s)
+  near_the_end(is_in_place: true, all => {
+    var user = Viewer("", 54, 24)
+    user.process.type_text("\rqu")
+    user.watch(5s)
+    user.type_line("it")
+    expect user.process.exit_code() == 0 and user.window() == all[2]
+  })
+}
+
+test "piped commands are taken in turn, even on a terminal" with scenarios {
+  set_time_limit(120s)
+  near_the_end(is_in_place: true, all => {
+    var user = Viewer("", 54, 24, piped_input: "mend\n\nq\n")
+    user.watch(900ms)
+    expect user.window().last() == complaint
+    user.watch(1m)
+    expect user.process.exit_code() == 0 and user.seen.last_items(11) == all[1..]
+  })
+}
+
+test "a terminal that can't be drawn on hears q during play, and a pipe takes it in turn"
+    with scenarios {
+  set_time_limit(120s)
+  near_the_end(is_in_place: false, all => {
+    for has_piped_output in [false, true] {
+      process = scenarios.start_command("", has_piped_output: has_piped_output, has_terminal: true)
+      process.type_text("\r")
+      expect process.wait_for_exit(5s) is none
+      process.type_text("q\r")
+      expect process.wait_for_exit(1m) == 0
+      expect rows_of(process.stdout()).last_items(23) == all[if has_piped_output { 11 } else { 2 }]
+    }
+  })
 }

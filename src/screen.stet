@@ -2,7 +2,6 @@
 // anything else gets them one after another.
 import colors { ColorSupport }
 import io
-import tasks
 import ./hoop { HoopSize }
 import ./picture
 import ./sampler { Sampler }
@@ -25,7 +24,20 @@ pub fn largest_hoop(columns: Int, rows: Int) -> HoopSize? {
   HoopSize.of(min(min((columns - picture.key_columns) / 2, rows - extra_rows), 50))
 }
 
-pub data Screen { palette: ColorSupport, is_in_place: Bool, frame_time: Duration? }
+type Complaint { message: Text, until: MonotonicTime }
+
+pub type Screen {
+  palette: ColorSupport,
+  is_in_place: Bool,
+  pub readonly frame_time: Duration,
+  // In place, the first of these that there is stands in for the caption.
+  complaint: Complaint? = none,
+  choices: Text? = none,
+}
+
+pub fn Screen.new(palette: ColorSupport, is_in_place: Bool, frame_time: Duration) -> Screen {
+  Screen { palette, is_in_place, frame_time }
+}
 
 const cursor_home = "\u{1b}[H"
 const erase_rest_of_line = "\u{1b}[K"
@@ -36,10 +48,9 @@ pub fn make_room(rows: Int) {
   for _ in 1..rows { Console.print("") }
 }
 
-pub fn Screen.show(self, sampler: Sampler) { @show_with(sampler, picture.caption(sampler.mood())) }
-
-fn Screen.show_with(self, sampler: Sampler, caption: Str) {
+pub fn Screen.show(self, sampler: Sampler) {
   lines = picture.lines(sampler, @palette)
+  caption = @caption(sampler)
   if @is_in_place {
     body = lines.join("{erase_rest_of_line}\n")
     Console.print("{cursor_home}{body}{erase_rest_of_line}\n{caption}{erase_rest_of_screen}")
@@ -48,25 +59,46 @@ fn Screen.show_with(self, sampler: Sampler, caption: Str) {
   }
 }
 
+// The last frame is there to be kept, so it always has its own caption.
+fn Screen.caption(self, sampler: Sampler) -> Text {
+  own = picture.caption(sampler.mood())
+  if sampler.is_finished() { own } else { @complaint?.message else @choices else own }
+}
+
 // Asks for a command, if anyone is there to type one. It stays out of a file or a pipe.
-pub fn Screen.prompt(self, sampler: Sampler, choices: Str) {
+pub fn Screen.prompt(edit self, sampler: Sampler, choices: Str) {
   if @is_in_place {
-    @show_with(sampler, choices)
+    @choices = choices
+    @show(sampler)
   } else if Terminal.is_terminal(:input) {
     io.print_error(choices)
   }
 }
 
+pub fn Screen.drop_prompt(edit self) { @choices = none }
+
 // In place, the message stands in for the caption long enough to be read.
-pub fn Screen.complain(self, sampler: Sampler, message: Str) {
+pub fn Screen.complain(edit self, sampler: Sampler, message: Str) {
   if @is_in_place {
-    @show_with(sampler, message)
-    _ = tasks.sleep(1s)
+    @complaint = Complaint { message, until: Clock.monotonic() + 1s }
+    @show(sampler)
   } else {
     io.print_error(message)
   }
 }
 
-pub fn Screen.wait_for_next_frame(self) {
-  if @frame_time is some(time) { _ = tasks.sleep(time) }
+pub fn Screen.is_complaining(self) -> Bool { @complaint is not none }
+
+// Takes down a complaint that has had its time.
+pub fn Screen.refresh(edit self, sampler: Sampler) {
+  if @complaint is some(complaint) and complaint.until <= Clock.monotonic() {
+    @complaint = none
+    @show(sampler)
+  }
+}
+
+// The terminal has echoed a line, and scrolled the frame if it only just fits.
+pub fn Screen.wipe_typing(edit self, sampler: Sampler) {
+  @complaint = none
+  if @is_in_place { @show(sampler) }
 }

@@ -1,0 +1,60 @@
+#!/bin/sh
+# Plays the built program, $PROGRAM, in tmux, for what a simulated terminal can't show.
+set -eu
+
+if ! command -v tmux > /dev/null; then
+  echo "tmux isn't installed" > "$SKIP_FILE"
+  exit 0
+fi
+
+term() { SHELL=/bin/sh tmux -u -f /dev/null -S ./socket "$@"; }
+trap 'term kill-server' EXIT
+
+window() { term capture-pane -p -t "$session" | sed 's/ *$//; /^$/d'; }
+shows() { window | grep -q "$1"; }
+shows_just() { window | cmp -s - "$1"; }
+press() { term send-keys -t "$session" "$@"; }
+
+soon() {
+  for _ in $(seq 1200); do
+    if "$@"; then return; fi
+    sleep 0.1
+  done
+
+  echo "$session: gave up waiting for: $*"
+  window
+  exit 1
+}
+
+# Starts in a window that only just fits. After the program, `head` stands in for the shell.
+start() {
+  session=$1
+  term new-session -d -s "$session" -x 64 -y 29 -c "$PWD" "
+    unset NO_COLOR; export TERM=xterm-256color
+    '$PROGRAM' --seed 1 --size 26; echo \$? > $session.code; head -n 1 > $session.left; sleep 60"
+  soon shows 'Enter: play'
+}
+
+exits_leaving_nothing() {
+  soon test -s "$session.code"
+  test "$(cat "$session.code")" -eq 0
+  soon "$@"
+  press 'the next command' Enter
+  soon test -s "$session.left"
+  test "$(cat "$session.left")" = 'the next command'
+}
+
+"$PROGRAM" --seed 1 --size 26 --last --color | sed "s/$(printf '\033')[^m]*m//g; s/ *\$//" > last
+
+# Ctrl-D starts the play, and lines are still heard after it.
+start quit
+press C-d
+soon shows 'It rests'
+press Enter
+soon shows 'Enter: play'
+press Enter q Enter
+exits_leaving_nothing shows 'Iceberg Sampler'
+
+start skip
+press Enter e Enter q Enter
+exits_leaving_nothing shows_just last
