@@ -205,3 +205,54 @@ test "a mistyped line during play is reported, and play goes on to the last fram
     expect film(user.seen) == film(all)
   })
 }
+
+const enlarge = "Enlarge the window to 64 columns and 29 rows."
+
+test "a shrunken window gets a message, and play goes on from there once it grows" with scenarios {
+  set_time_limit(120s)
+  with_tool(() => {
+    all = piped_frames("60\nq\n")
+    var user = playing()
+    for (columns, rows) in [(63, 29), (64, 28)] {
+      drawn = user.seen.size
+      user.resize(columns, rows)
+      user.watch(10s)
+      expect user.window() == [enlarge] and user.seen.size == drawn
+      user.resize(64, 29)
+      user.watch(1s)
+      expect user.seen[drawn] == user.seen[drawn - 1] and user.seen.size > drawn + 10
+    }
+
+    expect user.process.terminal_output().count(enlarge) == 2
+    expect film(user.seen) == film(all).first_items(film(user.seen).size)
+  })
+}
+
+test "in a shrunken window the last frame waits, even after e" with scenarios {
+  set_time_limit(120s)
+  with_tool(() => {
+    var user = playing()
+    user.resize(50, 24)
+    user.type_line("e")
+    user.watch(10s)
+    expect user.window() == [enlarge] and user.process.exit_code() is none
+    user.resize(80, 30)
+    user.watch(1s)
+    expect user.process.exit_code() == 0
+    expect user.window() == rows_of(run_command("{watched} --last").stdout)
+  })
+}
+
+test "in a shrunken window q quits, and --last doesn't wait" with scenarios {
+  set_time_limit(120s)
+  with_tool(() => {
+    var user = playing()
+    user.resize(50, 24)
+    user.watch(1s)
+    user.type_line("q")
+    expect user.window() == [enlarge] and user.process.exit_code() == 0
+
+    keeper = Viewer("{watched} --last", 50, 24)
+    expect keeper.window().last() == last_caption and keeper.process.exit_code() == 0
+  })
+}

@@ -21,7 +21,7 @@ pub type Viewer {
   pub readonly process: HostProcess,
   // All that the window showed, each time that a frame was drawn in place.
   pub readonly seen: List<Rows> = [],
-  pub readonly pane: tui.Pane,
+  pane: tui.Pane,
   bytes_read: Size = 0,
 }
 
@@ -53,6 +53,11 @@ pub fn Viewer.type_line(edit self, line: Str) {
   _ = @pane.push("{line}\r\n")
   @process.type_text("{line}\r")
   @watch(1ms)
+}
+
+pub fn Viewer.resize(edit self, columns: Int, rows: Int) {
+  @pane.resize(columns, rows)
+  @process.resize(columns, rows)
 }
 
 // The pictures in some frames, with each counted once however long it stayed.
