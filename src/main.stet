@@ -2,6 +2,7 @@ import cli
 import io
 import terminal
 import ./hoop { Hoop, HoopSize }
+import ./picture
 import ./player
 import ./sampler { Sampler }
 import ./screen { Screen }
@@ -23,6 +24,9 @@ Options is cli.Cli {
 
 // The hoop for a file or a pipe, which is the largest that fits in 80 columns.
 const usual_size = 34
+
+// Every frame goes by way of `show`, whose claim keeps it out of a window that's too small.
+claim never uses picture.lines except [Screen.show]
 
 fn main() -> u8 {
   options = cli.read<Options>("iceberg") catch e { return cli.report(e) }

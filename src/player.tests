@@ -33,11 +33,21 @@ table Line | text: Str {
   ramble   | "a line that is too long for the window, and so wraps around and scrolls it twice"
 }
 
-type Action = type_line(Line) | watch(frames: Int)
+type WindowSize = (Int, Int)
+
+// The first only just fits, so that each line that's typed scrolls it.
+const roomy: List<WindowSize> = [(54, 24), (80, 30)]
+const cramped: List<WindowSize> = [(53, 24), (54, 23), (20, 8), (45, 1)]
+
+// Several sizes come one after another, too quickly for the program to see any but the last.
+type Action = type_line(Line) | watch(frames: Int) | resize(List<WindowSize>)
 
 fn any_action(edit rng: random.Rng) -> Action {
-  match rng.below(4) {
-    0 => :watch(rng.choice([1, 4, 70]) else never)
+  match rng.below(12) {
+    0 | 1 => :watch(rng.choice([1, 4, 70]) else never)
+    2 | 3 => :resize([rng.choice(cramped) else never])
+    4 => :resize([rng.choice(roomy) else never])
+    5 => :resize([rng.choice(cramped) else never, roomy[0]])
     else => :type_line(rng.choice(Line.all) else never)
   }
 }
@@ -46,15 +56,29 @@ type Model {
   sampler: Sampler,
   // The frame at which the prompt comes back.
   stop: Int,
+  size: WindowSize = roomy[0],
+  is_skipping: Bool = false,
   has_quit: Bool = false,
   // Every frame that should have been drawn so far.
   frames: List<Rows> = [],
 }
 
-fn Model.is_playing(self) -> Bool { not @has_exited() and @sampler.frame < @stop }
+fn Model.has_room(self) -> Bool { roomy.has(@size) }
+fn Model.is_playing(self) -> Bool { @has_room() and not @has_exited() and @sampler.frame < @stop }
 fn Model.has_exited(self) -> Bool { @has_quit or @sampler.is_finished() }
 
+fn wrapped(line: Str, columns: Int) -> Rows {
+  line.bytes.chunks(columns).map(row => row.trim_end().utf8_lossy())
+}
+
 fn Model.window(self, is_complaining: Bool = false) -> Rows {
+  if not @has_room() {
+    (columns, rows) = @size
+    var text = wrapped("Enlarge the window to 54 columns and 24 rows.", columns)
+    if is_complaining { text += wrapped(complaint, columns) }
+    return text.last_items(rows)
+  }
+
   caption = if is_complaining {
     complaint
   } else if @sampler.frame == @stop and not @sampler.is_finished() {
@@ -75,18 +99,22 @@ fn end_of_next_roll(take sampler: Sampler) -> Int {
 
 fn Model.hear(edit self, line: Line) {
   now = @sampler.frame
+  if line is not (:mistake | :ramble) { @is_skipping = line == :end }
   match line {
     :enter => @stop = if @stop == now { Int.max_value() } else { now }
-    :play => @stop = Int.max_value()
+    :play | :end => @stop = Int.max_value()
     :roll => @stop = end_of_next_roll(@sampler)
     :zero => @stop = now
     :three => @stop = now + 3
-    :end => {
-      @sampler.skip_to_end()
-      @frames.push(@window())
-    }
     :quit => @has_quit = true
     :mistake | :ramble => {}
+  }
+}
+
+fn Model.skip_if_asked(edit self) {
+  if @is_skipping and @has_room() {
+    @sampler.skip_to_end()
+    @frames.push(@window())
   }
 }
 
@@ -101,11 +129,19 @@ fn Model.play(edit self, frames: Int) {
 // Each action comes halfway between two frames.
 fn act(edit user: Viewer, edit model: Model, action: Action) {
   was_playing = model.is_playing()
-  if action is :type_line(line) {
-    user.type_line(line.text)
-    model.hear(line)
+  match action {
+    :type_line(line) => {
+      user.type_line(line.text)
+      model.hear(line)
+    }
+    :resize(sizes) => for size in sizes {
+      user.resize(size.0, size.1)
+      model.size = size
+    }
+    :watch(_) => {}
   }
 
+  model.skip_if_asked()
   user.watch(500ms)
   expect user.window() == model.window(is_complaining: action is :type_line(:mistake | :ramble))
   frames = if action is :watch(count) { count } else { 1 }
@@ -120,7 +156,6 @@ fn play_slowly(take sampler: Sampler, is_in_place: Bool = true) -> u8 {
   0
 }
 
-// The window only just fits, so that each line that's typed scrolls it.
 fn check_viewing(sampler: Sampler, actions: [Action]) {
   scenarios.run(() => play_slowly(sampler), autostart: false, () => {
     var user = Viewer("", 54, 24), model = Model { sampler, stop: sampler.frame }
@@ -139,7 +174,7 @@ test "whatever a viewer does, they see the right frames and nothing else" with s
   var rng = random.new(1)
   for sampler in find_openings() {
     for _ in 0..30 {
-      check_viewing(sampler, List.filled_by(12, _ => any_action(edit rng)))
+      check_viewing(sampler, List.filled_by(20, _ => any_action(edit rng)))
     }
   }
 }

@@ -49,6 +49,16 @@ pub fn make_room(rows: Int) {
 }
 
 pub fn Screen.show(self, sampler: Sampler) {
+  // No frame is drawn in place unless the window has just been measured, and wasn't too small.
+  claim before picture.lines(drawn, _) {
+    (columns, rows) = room_needed(drawn.hoop.size)
+    not @is_in_place
+      or last Terminal.size(:output) returned :unknown
+      or last Terminal.size(:output) returned :ok(width, height)
+        and width >= columns
+        and height >= rows
+  }
+
   lines = picture.lines(sampler, @palette)
   caption = @caption(sampler)
   if @is_in_place {
