@@ -1,8 +1,6 @@
 # Notes
 
 ## Open questions
-- What should happen if the window shrinks during a sampler? Today the hoop keeps its size, so the
-  frames wrap and scroll, the last one too. It could be cropped, or wait for the window to grow.
 - Should the title give the size too? A number only stitches the same sampler at the same size, and
   a file gets 34 rows, so to keep the one that you watched, you have to count its rows.
 
@@ -19,8 +17,9 @@
 6. A seam that has been sewn shows at least three stitches in every later frame.
 7. Every freed thread joins the waves, and shows there in the last frame.
 8. Every sampler ends after five rolls and six seams, inside its hoop, and its last frame stays.
-9. Pausing and mistyping never change the sampler: it has the same frames in the same order, and
-   the same last frame.
+9. Pausing, resizing and mistyping never change the sampler: it has the same frames in the same
+   order, and the same last frame.
+10. No frame is drawn in place into a window known to be too small for it.
 
 ## Other rules
 - A lean of up to 23 degrees counts as the same rest, and leaves no new seam.
@@ -36,8 +35,11 @@
 - The berg may pass in front of the waves as it rolls, but they keep off the place where it ends up.
 - With 16 colors or none, each seam has a symbol, and ice in the air is `xx` until it dries to `XX`.
 - With 16 colors, the cloth is black. Each seam still has a color of its own, which its threads keep.
-- A terminal that's too small for the hoop is refused with exit code 2, except with `--last`. One
-  that doesn't give its size, or can't be drawn on, gets the frames one after another.
+- A terminal that starts too small for the hoop is refused with exit code 2, except with `--last`.
+  One that doesn't give its size, or can't be drawn on, gets the frames one after another.
+- While the window is too small, `q` quits and leaves the request for room. Of other commands, the
+  latest is carried out once there's room, from the frame that last showed. A mistake is reported
+  under the request.
 - A file or a pipe gets a hoop of 34 rows, which is 80 columns wide. Prompts and complaints stay out
   of it.
 - A line that isn't a command is reported, and the program asks again or plays on. Where frames are

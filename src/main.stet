@@ -30,7 +30,7 @@ claim never uses picture.lines except [Screen.show]
 
 fn main() -> u8 {
   options = cli.read<Options>("iceberg") catch e { return cli.report(e) }
-  window = if Terminal.size(:output) is :ok(columns, rows) { some((columns, rows)) } else { none }
+  window = screen.measure()
   largest = if window is some((columns, rows)) {
     screen.largest_hoop(columns, rows)
   } else {
@@ -40,7 +40,7 @@ fn main() -> u8 {
   size = options.size else largest else 21
   palette = terminal.palette(:output)
   is_in_place = window is not none and palette != :plain and not options.last
-  if is_in_place and not (largest is some(limit) and size <= limit) {
+  if is_in_place and screen.is_too_small(window, size) {
     (columns, rows) = screen.room_needed(size)
     return io.report(
       2,
@@ -52,7 +52,7 @@ fn main() -> u8 {
     return io.report(1, "iceberg: no berg would roll five times, so try another --seed")
   }
 
-  output = Screen(
+  var output = Screen(
     palette: if options.color { :true_color } else { palette },
     is_in_place: is_in_place,
     frame_time: if Terminal.is_terminal(:output) { 1s / options.speed } else { 0s },

@@ -1,4 +1,5 @@
 // These tests run the real main on a simulated machine.
+import sim
 import extra/tui
 import server/scenarios { CommandResult, HostProcess, run_command, start_command }
 import /test/frames
@@ -157,6 +158,7 @@ fn piped_frames(input: Str) -> List<Rows> {
 
 // It has played for just over a second, and frame 12 is showing.
 fn playing() -> Viewer {
+  sim.set_max_delay(0ms)  // These tests count frames by the clock.
   var user = Viewer(watched, 80, 30)
   user.type_line("")
   user.watch(1040ms)
@@ -171,6 +173,19 @@ test "q during play quits, and leaves the frame that was showing" with scenarios
     user.type_line("q")
     expect user.process.exit_code() == 0
     expect user.window() == showing
+  })
+}
+
+test "q is heard at the highest speed" with scenarios {
+  set_time_limit(120s)
+  sim.set_max_delay(0ms)  // Otherwise every simulated read takes longer than a frame.
+  with_tool(() => {
+    var user = Viewer("{small} --speed 1000", 80, 30)
+    user.type_line("")
+    user.watch(100ms)
+    user.type_line("q")
+    user.watch(100ms)
+    expect user.process.exit_code() == 0 and user.window().last() != last_caption
   })
 }
 

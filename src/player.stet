@@ -1,5 +1,6 @@
 // Plays a sampler as the viewer asks, by one command on each line of standard input.
 import io
+import sockets { SignalQueue }
 import tasks
 import ./sampler { Sampler }
 import ./screen { Screen }
@@ -43,7 +44,8 @@ type Player {
   // Whether lines are obeyed as they're typed. Otherwise each waits for its turn at the prompt.
   is_live: Bool,
   goal: Goal,
-  next_frame_at: MonotonicTime = MonotonicTime.distant_past(),
+  // Only waiting uses this up, so that however fast it plays, it listens between any two frames.
+  time_to_next_frame: Duration = 0s,
 }
 
 // Shows the first frame, and then obeys commands until the last frame or a quit. When the input
@@ -52,28 +54,29 @@ pub fn run(take sampler: Sampler, take screen: Screen) {
   is_live = Terminal.is_terminal(:input) and Terminal.is_terminal(:output)
   goal = pause_at(sampler)
   var player = Player { sampler, screen, input: io.stdin(), is_live, goal }
-  player.play()
+  sockets.receive_signals([:winch], resizes => player.play(resizes))
 }
 
-fn Player.play(edit self) {
+fn Player.play(edit self, resizes: SignalQueue) {
   @show_frame()
   while @goal != :quit {
-    @screen.refresh(@sampler)
-    time_left = @next_frame_at - Clock.monotonic()
-    if @sampler.is_finished() {
+    @screen.refresh(@sampler, was_resized: resizes.next(wait: 0s) is not none)
+    if @goal == :ask or not @screen.has_room(@sampler) {
+      @wait(longest_wait)
+      @time_to_next_frame = @screen.frame_time
+    } else if @sampler.is_finished() {
       // A line that came in along with the last frame mustn't be left for the shell.
       if not (@is_live and @listen(10ms)) { return }
-    } else if @goal == :ask {
-      @wait(longest_wait)
-      @next_frame_at = Clock.monotonic() + @screen.frame_time
     } else if @goal.is_reached(@sampler) {
       @goal = :ask
       @screen.prompt(@sampler, choices)
     } else if @goal == :end {
       @sampler.skip_to_end()
       @show_frame()
-    } else if time_left > 0s {
-      @wait(min(time_left, longest_wait))
+    } else if @time_to_next_frame > 0s {
+      start = Clock.monotonic()
+      @wait(min(@time_to_next_frame, longest_wait))
+      @time_to_next_frame -= Clock.monotonic() - start
     } else {
       @sampler.advance()
       @show_frame()
@@ -83,7 +86,7 @@ fn Player.play(edit self) {
 
 fn Player.show_frame(edit self) {
   @screen.show(@sampler)
-  @next_frame_at = Clock.monotonic() + @screen.frame_time
+  @time_to_next_frame = @screen.frame_time
 }
 
 // Lets some time pass, or less if a line can be read and one comes.

@@ -1,7 +1,8 @@
 // Viewers do things at random, and what they see is compared with a plain model of the rules.
 import random
+import sim
 import server/scenarios
-import /test/viewer { Rows, Viewer, complaint, film, prompt, rows_of }
+import /test/viewer { Rows, Viewer, captioned, complaint, film, prompt, rows_of }
 import ./hoop { Hoop }
 import ./picture
 
@@ -151,13 +152,18 @@ fn act(edit user: Viewer, edit model: Model, action: Action) {
   expect user.process.exit_code() == if model.has_exited() { some(0) } else { none }
 }
 
-fn play_slowly(take sampler: Sampler, is_in_place: Bool = true) -> u8 {
+fn play_slowly(take sampler: Sampler, is_in_place: Bool) -> u8 {
   run(sampler, Screen(:plain, is_in_place, frame_time)) catch _ { return 1 }
   0
 }
 
+fn with_player(sampler: Sampler, is_in_place: Bool, scene: fn()) {
+  sim.set_max_delay(0ms)  // These tests count frames by the clock.
+  scenarios.run(() => play_slowly(sampler, is_in_place), autostart: false, scene)
+}
+
 fn check_viewing(sampler: Sampler, actions: [Action]) {
-  scenarios.run(() => play_slowly(sampler), autostart: false, () => {
+  with_player(sampler, is_in_place: true, () => {
     var user = Viewer("", 54, 24), model = Model { sampler, stop: sampler.frame }
     model.frames.push(model.window())
     for action in actions {
@@ -185,11 +191,7 @@ fn near_the_end(is_in_place: Bool, scene: fn([Rows])) {
   var model = Model { sampler, stop: Int.max_value() }
   model.frames.push(model.window())
   model.play(11)
-  scenarios.run(
-    () => play_slowly(sampler, is_in_place),
-    autostart: false,
-    () => scene(model.frames),
-  )
+  with_player(sampler, is_in_place, () => scene(model.frames))
 }
 
 test "the end of the input never pauses or hurries the play" with scenarios {
@@ -255,5 +257,34 @@ test "a terminal that can't be drawn on hears q during play, and a pipe takes it
       expect process.wait_for_exit(1m) == 0
       expect rows_of(process.stdout()).last_items(23) == all[if has_piped_output { 11 } else { 2 }]
     }
+  })
+}
+
+test "piped commands wait for room too, and lose no frame" with scenarios {
+  set_time_limit(120s)
+  near_the_end(is_in_place: true, all => {
+    var user = Viewer("", 54, 24, piped_input: "3\nq\n")
+    user.watch(3s)
+    user.resize(54, 23)
+    user.watch(1m)
+    expect user.window() == ["Enlarge the window to 54 columns and 24 rows."]
+    user.resize(54, 24)
+    user.watch(1m)
+    expect user.process.exit_code() == 0
+    expect user.seen.last_items(4) == all[1..=3] + [captioned(all[3], prompt)]
+  })
+}
+
+// As it is if it shrinks while the melt is being planned.
+test "the first frame waits for a window that's already too small" with scenarios {
+  set_time_limit(120s)
+  near_the_end(is_in_place: true, all => {
+    var user = Viewer("", 1, 1)
+    user.type_line("")
+    user.watch(1m)
+    expect user.seen.is_empty()
+    user.resize(54, 24)
+    user.watch(1m)
+    expect user.process.exit_code() == 0 and user.seen == all
   })
 }

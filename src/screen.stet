@@ -24,6 +24,19 @@ pub fn largest_hoop(columns: Int, rows: Int) -> HoopSize? {
   HoopSize.of(min(min((columns - picture.key_columns) / 2, rows - extra_rows), 50))
 }
 
+// A terminal's columns and rows.
+pub type Window = (Int, Int)
+
+// This is none if output isn't a terminal, or is one that doesn't give its size.
+pub fn measure() -> Window? {
+  if Terminal.size(:output) is :ok(columns, rows) { some((columns, rows)) } else { none }
+}
+
+pub fn is_too_small(window: Window?, size: HoopSize) -> Bool {
+  (columns, rows) = room_needed(size)
+  window is some((width, height)) and (width < columns or height < rows)
+}
+
 type Complaint { message: Text, until: MonotonicTime }
 
 pub type Screen {
@@ -33,6 +46,8 @@ pub type Screen {
   // In place, the first of these that there is stands in for the caption.
   complaint: Complaint? = none,
   choices: Text? = none,
+  // The window as it was when it was last drawn on in place.
+  window: Window? = none,
 }
 
 pub fn Screen.new(palette: ColorSupport, is_in_place: Bool, frame_time: Duration) -> Screen {
@@ -43,20 +58,30 @@ const cursor_home = "\u{1b}[H"
 const erase_rest_of_line = "\u{1b}[K"
 const erase_rest_of_screen = "\u{1b}[J"
 
+// This erases from the second cell on, since tmux keeps a screen that's erased whole as scrollback.
+const erase_screen = "{cursor_home} {erase_rest_of_screen}{cursor_home}"
+
 // Scrolls what's on a terminal out of the way, so that the frames don't overwrite it.
 pub fn make_room(rows: Int) {
   for _ in 1..rows { Console.print("") }
 }
 
-pub fn Screen.show(self, sampler: Sampler) {
+// Draws the frame, or in its place asks for a window that would hold it.
+pub fn Screen.show(edit self, sampler: Sampler) {
   // No frame is drawn in place unless the window has just been measured, and wasn't too small.
   claim before picture.lines(drawn, _) {
     (columns, rows) = room_needed(drawn.hoop.size)
-    not @is_in_place
+    not old @is_in_place
       or last Terminal.size(:output) returned :unknown
       or last Terminal.size(:output) returned :ok(width, height)
         and width >= columns
         and height >= rows
+  }
+
+  if @is_in_place { @window = measure() }
+  if @window is some(window) and not @has_room(sampler) {
+    @ask_for_room(window, sampler.hoop.size)
+    return
   }
 
   lines = picture.lines(sampler, @palette)
@@ -67,6 +92,23 @@ pub fn Screen.show(self, sampler: Sampler) {
   } else {
     Console.print("{lines.join("\n")}\n{caption}")
   }
+}
+
+// Whether the picture is showing, and not the request for room.
+pub fn Screen.has_room(self, sampler: Sampler) -> Bool {
+  not is_too_small(@window, sampler.hoop.size)
+}
+
+fn Screen.ask_for_room(self, window: Window, size: HoopSize) {
+  (columns, rows) = room_needed(size)
+  var lines: List<Text> = ["Enlarge the window to {columns} columns and {rows} rows."]
+  if @complaint is some(complaint) { lines.push(complaint.message) }
+
+  // With no row to spare, a last line break would scroll the request away.
+  (width, height) = window
+  if lines.sum(line => line.size.ceil_div(width)) < height { lines.push("") }
+  Stdout.write(erase_screen + lines.join("\n"))
+  _ = Stdout.flush()
 }
 
 // The last frame is there to be kept, so it always has its own caption.
@@ -99,12 +141,13 @@ pub fn Screen.complain(edit self, sampler: Sampler, message: Str) {
 
 pub fn Screen.is_complaining(self) -> Bool { @complaint is not none }
 
-// Takes down a complaint that has had its time.
-pub fn Screen.refresh(edit self, sampler: Sampler) {
-  if @complaint is some(complaint) and complaint.until <= Clock.monotonic() {
-    @complaint = none
-    @show(sampler)
-  }
+// Draws again if the window has changed, or a complaint has had its time. `was_resized` catches a
+// window that has shrunk and grown back, and measuring catches one that changed during Ctrl-Z.
+pub fn Screen.refresh(edit self, sampler: Sampler, was_resized: Bool) {
+  if not @is_in_place { return }
+  has_expired = @complaint is some(complaint) and complaint.until <= Clock.monotonic()
+  if has_expired { @complaint = none }
+  if has_expired or was_resized or measure() != @window { @show(sampler) }
 }
 
 // The terminal has echoed a line, and scrolled the frame if it only just fits.

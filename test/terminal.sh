@@ -14,6 +14,7 @@ window() { term capture-pane -p -t "$session" | sed 's/ *$//; /^$/d'; }
 shows() { window | grep -q "$1"; }
 shows_just() { window | cmp -s - "$1"; }
 press() { term send-keys -t "$session" "$@"; }
+resize() { term resize-window -t "$session" -x "$1" -y "$2"; }
 
 soon() {
   for _ in $(seq 1200); do
@@ -57,4 +58,16 @@ exits_leaving_nothing shows 'Iceberg Sampler'
 
 start skip
 press Enter e Enter q Enter
+exits_leaving_nothing shows_just last
+
+# tmux wraps the rows again as its window changes, and brings back those that had scrolled away.
+start shrink
+press Enter
+resize 50 24
+echo 'Enlarge the window to 64 columns and 29 rows.' > request
+soon shows_just request
+press e Enter
+resize 63 29
+soon shows_just request
+resize 80 30
 exits_leaving_nothing shows_just last
