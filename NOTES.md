@@ -1,8 +1,7 @@
 # Notes
 
 ## Open questions
-- Should the title give the size too? A number only stitches the same sampler at the same size, and
-  a file gets 34 rows, so to keep the one that you watched, you have to count its rows.
+None.
 
 ## Rules that must always hold
 1. The berg turns only when its shape has put it off balance, and a balanced berg stays put.
@@ -20,6 +19,8 @@
 9. Pausing, resizing and mistyping never change the sampler: it has the same frames in the same
    order, and the same last frame.
 10. No frame is drawn in place into a window known to be too small for it.
+11. The number and size in a title stitch that sampler again, and no change to the program may give
+    a pair a different sampler.
 
 ## Other rules
 - A lean of up to 23 degrees counts as the same rest, and leaves no new seam.

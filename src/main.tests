@@ -28,6 +28,7 @@ test "a pipe gets every frame in plain lines, and --last gets the last of them" 
     expect all.exit_code == 0 and all.stderr == ""
     expect all.stdout.lines().size == frame_lines * all.stdout.count("Iceberg Sampler")
     expect all.stdout.count("Iceberg Sampler") > 1000
+    expect all.stdout.count("No. 1, size 21\n") == all.stdout.count("Iceberg Sampler")
     expect not all.stdout.contains("\u{1b}")
     expect all.stdout.ends_with(last_frame())
     expect last_frame().lines().size == frame_lines
@@ -35,12 +36,31 @@ test "a pipe gets every frame in plain lines, and --last gets the last of them" 
   })
 }
 
+// The last frame of the sampler that a title names, kept in the way that README.md shows.
+fn kept_from(title: Str) -> Text {
+  (_, some(name)) = title.cut_text("No. ") else never
+  (seed, some(size)) = name.cut_text(", size ") else never
+  run_command("--seed {seed} --size {size} --last").stdout
+}
+
+test "the title brings back a sampler whose number and size the viewer didn't choose"
+    with scenarios {
+  set_time_limit(120s)
+  with_tool(() => {
+    var user = Viewer("", 80, 26)
+    user.type_line("e")
+    user.watch(1s)
+    title = user.seen[0][0]
+    expect title.ends_with(", size 23")
+    expect rows_of(kept_from(title)) == user.window()
+  })
+}
+
 test "the number on a sampler stitches it again, and another number doesn't" with scenarios {
   set_time_limit(120s)
   with_tool(() => {
     first = run_command("--size 21 --last").stdout
-    seed = first.lines()[0].words().last() else never
-    expect run_command("--size 21 --last --seed {seed}").stdout == first
+    expect kept_from(first.lines()[0]) == first
     expect run_command("--size 21 --last --seed 2").stdout.lines()[1..] != last_frame().lines()[1..]
   })
 }

@@ -184,7 +184,7 @@ fn ice_style(sampler: Sampler, stitch: Spot, square: Spot) -> Style {
 fn draw_labels(edit frame: Frame, sampler: Sampler, is_chart: Bool) {
   size = sampler.hoop.size
   frame.put(size - 21, 0, "Iceberg Sampler", Style { bold: true })
-  frame.put(size + 6, 0, "No. {sampler.seed}", Style {})
+  frame.put(size + 6, 0, "No. {sampler.seed}, size {size}", Style {})
   for at, floss in Floss.all[..sampler.berg.seams.size] {
     row = title_rows + size / 2 - 5 + 2 * at
     draw_seam_stitch(edit frame, 2 * size + 2, row, floss, is_chart)

@@ -1,4 +1,4 @@
-             Iceberg Sampler  ╾─█══█─┨  No. 1
+             Iceberg Sampler  ╾─█══█─┨  No. 1, size 34
                         ▄▄▄▄████████████▄▄▄▄                        
                    ▄▄███▀▀▀              ▀▀▀███▄▄                   
                ▄▄██▀▀      +                   ▀▀██▄▄               

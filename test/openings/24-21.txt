@@ -1,4 +1,4 @@
-Iceberg Sampler  ╾─█══█─┨  No. 24
+Iceberg Sampler  ╾─█══█─┨  No. 24, size 21
              ▄▄▄██████████▄▄▄             
          ▄▄██▀▀▀+         ▀▀▀██▄▄         
        ▄██▀·      XX    ·    + ▀██▄       

@@ -1,4 +1,4 @@
-     Iceberg Sampler  ╾─█══█─┨  No. 6
+     Iceberg Sampler  ╾─█══█─┨  No. 6, size 26
                  ▄▄▄▄██████████▄▄▄▄                 
              ▄▄██▀▀▀            ▀▀▀██▄▄             
           ▄██▀▀     +         ·      ▀▀██▄          

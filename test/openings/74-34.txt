@@ -1,4 +1,4 @@
-             Iceberg Sampler  ╾─█══█─┨  No. 74
+             Iceberg Sampler  ╾─█══█─┨  No. 74, size 34
                         ▄▄▄▄████████████▄▄▄▄                        
                    ▄▄███▀▀▀              ▀▀▀███▄▄                   
                ▄▄██▀▀      +                   ▀▀██▄▄               
