@@ -21,6 +21,10 @@ None.
 10. No frame is drawn in place into a window known to be too small for it.
 11. The number and size in a title stitch that sampler again, and no change to the program may give
     a pair a different sampler.
+12. A chart or a picture has exactly the berg's stitches in its frame, each in its place and its
+    thread, and a chart's counts are those of its grid.
+13. A picture is saved whole or not at all, and never changes anything that was already there.
+14. The same frame always gives a picture with the same bytes.
 
 ## Other rules
 - A lean of up to 23 degrees counts as the same rest, and leaves no new seam.
@@ -36,8 +40,9 @@ None.
 - The berg may pass in front of the waves as it rolls, but they keep off the place where it ends up.
 - With 16 colors or none, each seam has a symbol, and ice in the air is `xx` until it dries to `XX`.
 - With 16 colors, the cloth is black. Each seam still has a color of its own, which its threads keep.
-- A terminal that starts too small for the hoop is refused with exit code 2, except with `--last`.
-  One that doesn't give its size, or can't be drawn on, gets the frames one after another.
+- A terminal that starts too small for the hoop is refused with exit code 2, except with `--last`,
+  `--rest` or `--chart`. One that doesn't give its size, or can't be drawn on, gets the frames one
+  after another.
 - While the window is too small, `q` quits and leaves the request for room. Of other commands, the
   latest is carried out once there's room, from the frame that last showed. A mistake is reported
   under the request.
@@ -48,3 +53,12 @@ None.
 - Enter at the prompt plays to the end, even if it was an `r` or a number that was paused.
 - Lines that are typed after Ctrl-D are still obeyed. One that comes along with the last frame is
   dropped, and one that comes after `q` is left for the shell.
+- `--chart` with `--last` is the chart of rest 6.
+- A chart that's under ten stitches wide has an empty line where its columns' numbers would be.
+- After `q` in a window that never had room for a frame, the picture is of the first frame.
+- A picture shows the stitch that the needle is passing through, though a terminal hides half of it.
+- A picture's name is taken even by a folder or a broken link. Missing folders aren't made.
+- A run whose output is lost, as after `| head`, doesn't end with 0, and so saves no picture.
+- Once the whole picture has its name, it counts as saved, even if its folder can't then be synced.
+- If saving fails in a window with no row to spare, the report has no line break after it, since
+  that would scroll the title away.
