@@ -4,7 +4,7 @@ import terminal
 import ./hoop { Hoop, HoopSize }
 import ./picture
 import ./player
-import ./sampler { Sampler }
+import ./sampler { Rest, Sampler }
 import ./screen { Screen }
 
 type Speed = Int where 1 <= it <= 1000
@@ -15,11 +15,17 @@ data Options {
   size: HoopSize?,    // the hoop's height in rows (default: as large as fits)
   speed: Speed = 12,  // frames a second on a terminal
   last: Bool,         // print only the last frame
+  rest: Rest?,        // print only the frame that ends this rest, from 1 to 6
   color: Bool,        // use full color, even in a file or a pipe
-}
+} where not (last and rest is not none), "--rest can't be used with --last"
 
 Options is cli.Cli {
-  seed as "--seed N", size as "--size ROWS", speed as "--speed FPS"
+  seed as "--seed N", size as "--size ROWS", speed as "--speed FPS", rest as "--rest N"
+}
+
+// The one rest to print, or none if the sampler is to be played.
+fn Options.chosen_rest(self) -> Rest? {
+  if @last { 6 } else { @rest }
 }
 
 // The hoop for a file or a pipe, which is the largest that fits in 80 columns.
@@ -39,7 +45,7 @@ fn main() -> u8 {
 
   size = options.size else largest else 21
   palette = terminal.palette(:output)
-  is_in_place = window is not none and palette != :plain and not options.last
+  is_in_place = window is not none and palette != :plain and options.chosen_rest() is none
   if is_in_place and screen.is_too_small(window, size) {
     (columns, rows) = screen.room_needed(size)
     return io.report(
@@ -58,8 +64,8 @@ fn main() -> u8 {
     frame_time: if Terminal.is_terminal(:output) { 1s / options.speed } else { 0s },
   )
 
-  if options.last {
-    sampler.skip_to_end()
+  if options.chosen_rest() is some(rest) {
+    sampler.skip_to_rest(rest)
     output.show(sampler)
     return 0
   }

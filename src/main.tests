@@ -291,3 +291,40 @@ test "in a shrunken window q quits, and --last doesn't wait" with scenarios {
     expect keeper.window().last() == last_caption and keeper.process.exit_code() == 0
   })
 }
+
+test "a rest is the last frame that's captioned so for its seam, and rest 6 is the last of all"
+    with scenarios {
+  set_time_limit(240s)
+  with_tool(() => {
+    all = run_command(small).stdout
+      .lines()
+      .chunks(frame_lines)
+      .map(lines => lines.join("\n") + "\n")
+    for at, thread in ["poppy", "gold", "mint", "violet", "flame"] {
+      first = all.find_where(frame => frame.contains(thread)) else never
+      length = all[first..].find_where(frame => not frame.contains("It rests")) else never
+      expect run_command("{small} --rest {at + 1}", input: "q\n")
+        == CommandResult { stdout: all[first + length - 1] }
+    }
+
+    expect run_command("{small} --rest 6").stdout == all.last()
+  })
+}
+
+test "a rest doesn't wait for room or for a command" with scenarios {
+  set_time_limit(120s)
+  with_tool(() => {
+    user = Viewer("{small} --rest 2", 50, 10)
+    expect user.process.exit_code() == 0
+    expect user.window().last() == "It rests, and the sea sews a seam."
+  })
+}
+
+test "there are only six rests, and --last can't be given with one" with scenarios {
+  with_tool(() => {
+    for wrong in ["0", "7", "-1", "two", "1.5", "3 --last", "6 --last"] {
+      result = run_command("--seed 7 --size 26 --rest {wrong}")
+      expect result.exit_code == 2 and result.stdout == "" and result.stderr.contains("--rest")
+    }
+  })
+}

@@ -17,6 +17,9 @@ const paling_frames = 60
 // The melting is spread over about this many frames, however many stitches there are.
 const melting_frames = 480
 
+// One of the berg's rests, by the number of the seam that's sewn in it.
+pub type Rest = Int where 1 <= it <= 6
+
 // What the berg is doing.
 pub type Mood = resting | melting | leaning | thinking | rolling | dripping | finished
 
@@ -132,6 +135,21 @@ pub fn Sampler.skip_to_end(edit self) {
 
     @advance()
   }
+}
+
+// Skips to the last frame of a rest that hasn't ended yet. The sixth lasts to the sampler's end.
+pub fn Sampler.skip_to_rest(edit self, rest: Rest) {
+  claim terminates
+
+  while not @is_finished() and not (rest < 6 and @is_ending_rest(rest)) {
+    decreases (@rehearsal.film.size - @place.at, frames_to_wait(self))
+
+    @advance()
+  }
+}
+
+fn Sampler.is_ending_rest(self, rest: Rest) -> Bool {
+  @berg.seams.size == rest and @since_seam == paling_frames - 1
 }
 
 // No more frames than this can pass before a resting berg melts, or the sampler is finished.
