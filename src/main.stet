@@ -1,6 +1,7 @@
 import cli
 import io
 import terminal
+import ./chart
 import ./hoop { Hoop, HoopSize }
 import ./picture
 import ./player
@@ -15,7 +16,8 @@ data Options {
   size: HoopSize?,    // the hoop's height in rows (default: as large as fits)
   speed: Speed = 12,  // frames a second on a terminal
   last: Bool,         // print only the last frame
-  rest: Rest?,        // print only the frame that ends this rest, from 1 to 6
+  rest: Rest?,        // print only the frame that ends this rest
+  chart: Bool,        // print a counted chart of that rest, or else of the last
   color: Bool,        // use full color, even in a file or a pipe
 } where not (last and rest is not none), "--rest can't be used with --last"
 
@@ -25,7 +27,7 @@ Options is cli.Cli {
 
 // The one rest to print, or none if the sampler is to be played.
 fn Options.chosen_rest(self) -> Rest? {
-  if @last { 6 } else { @rest }
+  @rest else if @last or @chart { 6 } else { none }
 }
 
 // The hoop for a file or a pipe, which is the largest that fits in 80 columns.
@@ -66,7 +68,12 @@ fn main() -> u8 {
 
   if options.chosen_rest() is some(rest) {
     sampler.skip_to_rest(rest)
-    output.show(sampler)
+    if options.chart {
+      Console.print(chart.lines(sampler, rest).join("\n"))
+    } else {
+      output.show(sampler)
+    }
+
     return 0
   }
 

@@ -2,6 +2,7 @@
 import sim
 import extra/tui
 import server/scenarios { CommandResult, HostProcess, run_command, start_command }
+import /test/charts { wrong_chart }
 import /test/frames
 import /test/printed
 import /test/viewer { Rows, Viewer, captioned, complaint, film, prompt, rows_of }
@@ -326,5 +327,24 @@ test "there are only six rests, and --last can't be given with one" with scenari
       result = run_command("--seed 7 --size 26 --rest {wrong}")
       expect result.exit_code == 2 and result.stdout == "" and result.stderr.contains("--rest")
     }
+  })
+}
+
+test "a chart has the stitches of the frame that it's printed in place of" with scenarios {
+  set_time_limit(240s)
+  choice = each("--rest 4", "--last")
+  with_tool(() => {
+    frame = frames.read_all(21, run_command("{small} {choice}").stdout)[0]
+    expect wrong_chart(frame, run_command("{small} {choice} --chart").stdout) == none
+  })
+}
+
+test "a chart on a terminal is plain, and doesn't wait for room or for a command" with scenarios {
+  set_time_limit(120s)
+  with_tool(() => {
+    user = Viewer("{small} --chart --color", 20, 5)
+    expect user.process.exit_code() == 0
+    expect rows_of(user.process.terminal_output())
+      == rows_of(run_command("{small} --rest 6 --chart").stdout)
   })
 }

@@ -12,18 +12,18 @@ pub const key_columns = 12
 
 const cross = "××"
 
-type Dye = (u8, u8, u8)
+pub type Dye = (u8, u8, u8)
 
 // The seams' threads, in the order that they're used. With few colors or none, each is shown by its
 // symbol, as on a cross-stitch chart. Of 16 colors, the nearest to its dye may be the ice's or
 // another seam's, so each names its own.
-table Floss | dye: Dye        | symbol: Str | of_sixteen: u8 {
-  poppy     | (255, 60, 48)   | "@@"        | 9
-  gold      | (255, 212, 24)  | "##"        | 11
-  mint      | (64, 232, 160)  | "OO"        | 10
-  violet    | (184, 120, 255) | "%%"        | 5
-  flame     | (255, 140, 40)  | "$$"        | 3
-  rose      | (255, 140, 208) | "&&"        | 13
+pub table Floss | dye: Dye        | symbol: Str | of_sixteen: u8 {
+  poppy         | (255, 60, 48)   | "@@"        | 9
+  gold          | (255, 212, 24)  | "##"        | 11
+  mint          | (64, 232, 160)  | "OO"        | 10
+  violet        | (184, 120, 255) | "%%"        | 5
+  flame         | (255, 140, 40)  | "$$"        | 3
+  rose          | (255, 140, 208) | "&&"        | 13
 }
 
 const snow: Dye = (250, 253, 255)

@@ -3,6 +3,8 @@
 import cores
 import exec
 import random
+import ./charts { wrong_chart }
+import ./frames
 import ./printed
 
 // Each size, and how many numbers are drawn for it. Small hoops are the quickest to plan.
@@ -18,7 +20,20 @@ fn report(size: Int, seed: Int) -> Text? {
   program = Env.get("PROGRAM") else panic("stet test --scripts names the program")
   output = exec.output("{program} --seed {seed} --size {size}", timeout: 120s)
   last = exec.output("{program} --seed {seed} --size {size} --last --color", timeout: 120s)
-  "--seed {seed} --size {size}: {try printed.fault_with_colors(size, output, last)}"
+  fault = printed.fault_with_colors(size, output, last)
+    else wrong_keepsake("{program}", size, seed, output)
+  "--seed {seed} --size {size}: {try fault}"
+}
+
+// Keeps one of a sampler's rests, and judges that by the frame that was played.
+fn wrong_keepsake(program: Path, size: Int, seed: Int, output: Str) -> Text? {
+  rest = 1 + seed % 6
+  frame = frames.read_all(size, output).last_where(frame => {
+    frame.seams.size == rest and (rest == 6 or frame.caption.starts_with("It rests"))
+  }) else return "rest {rest} is missing"
+
+  chart = exec.output("{program} --seed {seed} --size {size} --rest {rest} --chart", timeout: 120s)
+  wrong_chart(frame, chart)
 }
 
 fn main() -> u8 {
