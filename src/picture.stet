@@ -43,7 +43,7 @@ fn blend(from: u8, to: u8, share: F64) -> u8 {
   u8(nearest(F64(from) + (F64(to) - F64(from)) * share))
 }
 
-fn color(dye: Dye) -> Color { :rgb(dye.0, dye.1, dye.2) }
+pub fn color(dye: Dye) -> Color { :rgb(dye.0, dye.1, dye.2) }
 
 // A stitch is a bright cross on a darker ground of the same dye.
 fn stitched(dye: Dye, ground: F64) -> Style {
@@ -168,7 +168,7 @@ fn draw_seam_stitch(edit frame: Frame, column: Int, row: Int, floss: Floss, is_c
   }
 }
 
-fn ice_style(sampler: Sampler, stitch: Spot, square: Spot) -> Style {
+pub fn ice_style(sampler: Sampler, stitch: Spot, square: Spot) -> Style {
   // Each stitch keeps a tone of its own, so that the ice can be seen to turn.
   (x, y) = (stitch.x, stitch.y)
   grain = F64((7 * x * x + 3 * y * y + x * y + y).floor_mod(5)) / 100.0

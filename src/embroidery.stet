@@ -1,0 +1,128 @@
+// Paints one frame of a sampler as embroidery, in a hoop that lies on a linen tablecloth.
+import vectors { vec2, vec3 }
+import extra/tui { Color }
+import ./canvas { Canvas, Paint, Point, black, coverage }
+import ./hoop { Hoop }
+import ./ice { Spot }
+import ./needlework { brass_piece, ring, strand, weave }
+import ./picture { Floss, ice_style, title_rows }
+import ./pose { surface_row }
+import ./sampler { Sampler }
+import ./sea { Cell }
+import ./stitching { Stitch }
+
+// The side of a stitch's square, in pixels. A cell of the printed frame is half as wide.
+const square = 20
+
+// The pixels around the squares that the printed hoop takes up.
+const side_margin = 60
+const top_margin = 80
+const bottom_margin = 140
+
+const linen: Paint = vec3(238.0, 230.0, 214.0)
+const inner_wood: Paint = vec3(204.0, 164.0, 106.0)
+const outer_wood: Paint = vec3(224.0, 184.0, 122.0)
+
+pub fn paint(sampler: Sampler) -> Canvas {
+  var canvas = bare_cloth(sampler.hoop)
+  for place, stitch in stitching.stitches(sampler) {
+    cross(edit canvas, middle_of(sampler.hoop, place), dye_of(sampler, place, stitch))
+  }
+
+  paint_hoop(edit canvas, sampler.hoop)
+  canvas
+}
+
+fn center(hoop: Hoop) -> Point {
+  radius = square * hoop.size / 2
+  vec2(F64(side_margin + radius), F64(top_margin + radius))
+}
+
+// The wood starts farther out than it's printed, so that it's clear of every square's corners.
+fn cloth_radius(hoop: Hoop) -> F64 { F64(square * hoop.size / 2 - 8) }
+
+fn outer_radius(hoop: Hoop) -> F64 { cloth_radius(hoop) + 24.0 }
+
+fn middle_of_cell(cell: Cell) -> Point {
+  (column, row) = cell
+  vec2(
+    F64(side_margin + square / 2 * column + square / 4),
+    F64(top_margin + square * (row - title_rows) + square / 2),
+  )
+}
+
+fn middle_of(hoop: Hoop, place: Spot) -> Point {
+  middle_of_cell(hoop.cell_of(place)) + vec2(F64(square / 4), 0.0)
+}
+
+fn paint_of(color: Color) -> Paint {
+  :rgb(red, green, blue) = color else panic("a picture is in full color")
+  vec3(F64(red), F64(green), F64(blue))
+}
+
+// The cloth and the tablecloth, with the shadows that the wood casts on them.
+fn bare_cloth(hoop: Hoop) -> Canvas {
+  across = square * hoop.size
+  (_, surface) = hoop.cell_of(Spot { x: 0, y: surface_row })
+  (sky, sea) = (paint_of(hoop.cloth_color(surface - 1)), paint_of(hoop.cloth_color(surface)))
+
+  // A corner of the squares, where the sky meets the sea.
+  origin = middle_of_cell((hoop.size - 1, surface)) - vec2(F64(square / 4), F64(square / 2))
+  (middle, inner, outer) = (center(hoop), cloth_radius(hoop), outer_radius(hoop))
+  Canvas(across + 2 * side_margin, top_margin + across + bottom_margin, at => {
+    from_shadow = (at - middle - vec2(4.0, 6.0)).length()
+    if (at - middle).length() > inner + 2.0 {
+      shade = 0.3 * coverage(from_shadow - outer, blur: 16.0)
+      return linen * (0.75 + 0.25 * weave(at, 4.0)) * (1.0 - shade)
+    }
+
+    shade = 0.4 * coverage(inner - from_shadow, blur: 14.0)
+    counted_cloth(at - origin, if at.y < origin.y { sky } else { sea }) * (1.0 - shade)
+  })
+}
+
+// It has four threads to a square, and a hole at each corner for the needle.
+fn counted_cloth(at: Point, dye: Paint) -> Paint {
+  side = F64(square)
+  to_hole = at.map(place => place - side * (place / side).round()).length()
+
+  // The sheen is what shows the weave, on cloth as dark as the sea's.
+  sheen = vec3(30.0, 36.0, 46.0)
+  woven = (dye + sheen) * weave(at, side / 4.0) - sheen * 0.8
+  woven.mix(black, 0.6 * coverage(to_hole - 2.0, blur: 2.0))
+}
+
+fn dye_of(sampler: Sampler, place: Spot, stitch: Stitch) -> Paint {
+  paint_of(match stitch.yarn {
+    :seam(seam) => picture.color(Floss.all[seam].dye)
+    :white | :blue => ice_style(sampler, stitch.spot, place).color
+  })
+}
+
+// Every top strand leans the same way, as a careful stitcher's do.
+fn cross(edit canvas: Canvas, middle: Point, dye: Paint) {
+  for (arm, light) in [(vec2(6.9, -6.9), 0.92), (vec2(6.9, 6.9), 1.0)] {
+    strand(edit canvas, [middle - arm, middle + arm], 3.1, dye * light)
+  }
+}
+
+fn paint_hoop(edit canvas: Canvas, hoop: Hoop) {
+  (middle, inner, outer) = (center(hoop), cloth_radius(hoop), outer_radius(hoop))
+  ring(edit canvas, middle, inner, inner + 11.0, inner_wood)
+  ring(edit canvas, middle, inner + 10.0, outer, outer_wood)
+
+  // The outer ring is split at the top, and a screw through two lugs pulls it tight.
+  top = middle - vec2(0.0, outer)
+  canvas.paint(top - vec2(4.0, 0.0), top + vec2(4.0, 13.0), at => {
+    (inner_wood * 0.35, coverage((at.x - top.x).abs() - 3.0))
+  })
+
+  screw = top - vec2(0.0, 15.0)
+  brass_piece(edit canvas, screw + vec2(4.0, 0.0), vec2(38.0, 3.5), is_grooved: true)
+  for side in [-1.0, 1.0] {
+    brass_piece(edit canvas, top + vec2(21.0 * side, 4.0), vec2(16.0, 5.0), is_grooved: false)
+    brass_piece(edit canvas, screw + vec2(12.0 * side, 4.0), vec2(6.0, 15.0), is_grooved: false)
+  }
+
+  brass_piece(edit canvas, screw + vec2(46.0, 0.0), vec2(10.0, 9.0), is_grooved: true)
+}
