@@ -1,11 +1,12 @@
 // Paints one frame of a sampler as embroidery, in a hoop that lies on a linen tablecloth.
+import math { pi }
 import vectors { vec2, vec3 }
 import extra/tui { Color }
 import ./canvas { Canvas, Paint, Point, black, coverage }
 import ./hoop { Hoop }
 import ./ice { Spot }
-import ./needlework { brass_piece, ring, strand, weave }
-import ./picture { Floss, ice_style, title_rows }
+import ./needlework { brass_piece, needle, ring, strand, weave }
+import ./picture { Floss, Mark, ice_style, needle_cell, title_rows }
 import ./pose { surface_row }
 import ./sampler { Sampler }
 import ./sea { Cell }
@@ -25,11 +26,18 @@ const outer_wood: Paint = vec3(224.0, 184.0, 122.0)
 
 pub fn paint(sampler: Sampler) -> Canvas {
   var canvas = bare_cloth(sampler.hoop)
+  showing = marks_showing(sampler)
+  for _, mark in showing { sew_mark(edit canvas, mark, showing) }
   for place, stitch in stitching.stitches(sampler) {
     cross(edit canvas, middle_of(sampler.hoop, place), dye_of(sampler, place, stitch))
   }
 
   paint_hoop(edit canvas, sampler.hoop)
+  if needle_cell(sampler) is some(cell) {
+    floss = Floss.all[sampler.berg.seams.size - 1]
+    needle(edit canvas, middle_of_cell(cell) + vec2(-4.0, 4.0), paint_of(picture.color(floss.dye)))
+  }
+
   canvas
 }
 
@@ -90,6 +98,52 @@ fn counted_cloth(at: Point, dye: Paint) -> Paint {
   sheen = vec3(30.0, 36.0, 46.0)
   woven = (dye + sheen) * weave(at, side / 4.0) - sheen * 0.8
   woven.mix(black, 0.6 * coverage(to_hole - 2.0, blur: 2.0))
+}
+
+fn marks_showing(sampler: Sampler) -> Map<Cell, Mark> {
+  var showing = Map.of(picture.marks(sampler, is_chart: false), mark => (mark.cell, mark))
+  for place in sampler.berg.squares() {
+    (column, row) = sampler.hoop.cell_of(place)
+    for half in 0..2 { _ = showing.swap_remove((column + half, row)) }
+  }
+
+  if needle_cell(sampler) is some(cell) { _ = showing.swap_remove(cell) }
+  showing
+}
+
+fn sew_mark(edit canvas: Canvas, mark: Mark, showing: Map<Cell, Mark>) {
+  (column, row) = mark.cell
+  (middle, dye) = (middle_of_cell(mark.cell), paint_of(mark.ink))
+  match mark.figure {
+    :star => strand(edit canvas, [middle - vec2(0.3, 0.3), middle + vec2(0.3, 0.3)], 2.6, dye)
+    :twinkle => for arm in [vec2(4.2, 0.0), vec2(0.0, 4.2)] {
+      strand(edit canvas, [middle - arm, middle + arm], 1.5, dye)
+    }
+    // Two cells side by side make one stitch, which the left one sews.
+    :running_stitch => if showing.get((column - 1, row))?.figure != :running_stitch {
+      end = if showing.get((column + 1, row))?.figure == :running_stitch { 12.5 } else { 2.5 }
+      strand(edit canvas, [middle - vec2(2.5, 0.0), middle + vec2(end, 0.0)], 2.5, dye)
+    }
+    // Neighbors bend opposite ways, to make one wave.
+    :ripple =>
+      sew_curve(edit canvas, middle, vec2(4.0, 0.0), if column % 2 == 0 { 1.0 } else { -1.0 }, dye)
+    :calm => strand(edit canvas, [middle - vec2(3.2, 0.0), middle + vec2(3.2, 0.0)], 1.8, dye)
+    :bent_left => sew_curve(edit canvas, middle, vec2(0.0, 7.0), 1.0, dye)
+    :twisted => sew_curve(edit canvas, middle, vec2(0.0, 7.0), 2.0, dye)
+    :bent_right => sew_curve(edit canvas, middle, vec2(0.0, 7.0), -1.0, dye)
+  }
+}
+
+// Lays a thread that reaches both ways from its middle, in this many bends. If that's negative, it
+// starts by bending the other way.
+fn sew_curve(edit canvas: Canvas, middle: Point, reach: Point, bends: F64, dye: Paint) {
+  aside = vec2(-reach.y, reach.x).normalize_or_zero() * 3.0
+  path = List.filled_by(9, step => {
+    share = F64(step) / 8.0
+    middle + reach * (2.0 * share - 1.0) + aside * (pi * bends * share).sin()
+  })
+
+  strand(edit canvas, path, 1.8, dye)
 }
 
 fn dye_of(sampler: Sampler, place: Spot, stitch: Stitch) -> Paint {

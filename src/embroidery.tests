@@ -30,3 +30,12 @@ test "wet ice is as pale as it is in the frame, and not as it is a second later"
   for _ in 0..10 { sampler.advance() }
   expect fault_in(sampler, wet) is some(fault) and fault.starts_with("no cross")
 }
+
+test "the needle is there as it crosses the cloth, with the seam sewn only behind it" {
+  set_time_limit(120s)
+  var sampler = Sampler(Hoop { size: 21 }, 1)
+  for frame in [3, 4, 12, 20, 36, 38] {
+    while sampler.frame < frame { sampler.advance() }
+    expect fault_in(sampler, file_of(sampler)) == none
+  }
+}

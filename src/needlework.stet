@@ -1,4 +1,4 @@
-// Paints cloth, thread, wood and brass, all lit from the top left.
+// Paints cloth, thread, wood and metal, all lit from the top left.
 import math { pi }
 import vectors { vec2, vec3 }
 import ./canvas { Canvas, Coat, Paint, Point, black, coverage, white }
@@ -63,6 +63,26 @@ pub fn strand(edit canvas: Canvas, path: [Point], radius: F64, dye: Paint) {
     twist = (1.3 * (place.along + 1.5 * place.side)).sin()
     shaded = dye * roundness(place.distance / radius) * (1.0 + 0.06 * twist)
     (shaded.mix(white, 0.07 * max(twist, 0.0)), coverage(place.distance - radius))
+  })
+}
+
+const steel: Paint = vec3(176.0, 184.0, 198.0)
+
+// Paints a needle whose point is in the cloth, with the end of its thread through its eye.
+pub fn needle(edit canvas: Canvas, point: Point, dye: Paint) {
+  (heading, length) = (vec2(0.6, -0.8), 54.0)
+  eye = point + heading * (length - 7.0)
+  tail = List.filled_by(9, step => {
+    share = F64(step) / 8.0
+    eye + vec2(-30.0 * share, 9.0 * share - 7.0 * (pi * share).sin())
+  })
+
+  strand(edit canvas, tail, 1.3, dye)
+  lay(edit canvas, [point, point + heading * length], 2.6, place => {
+    radius = min(0.5 + place.along / 9.0, 1.5 + place.along / 45.0)
+    is_eye = (place.along - length + 6.0).abs() < 4.5 and place.distance < 1.0
+    paint = if is_eye { dye * 0.6 } else { steel * (1.0 - 0.45 * place.side / radius) }
+    (paint, coverage(place.distance - radius))
   })
 }
 

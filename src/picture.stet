@@ -4,7 +4,7 @@ import extra/tui { Color, Frame, Style }
 import ./ice { Spot, nearest }
 import ./pose { surface_row }
 import ./sampler { Mood, Sampler }
-import ./sea { Thread }
+import ./sea { Cell, Thread }
 
 // What the picture needs besides the hoop: a row above it for the title, and a key on its right.
 pub const title_rows = 1
@@ -65,8 +65,7 @@ pub fn lines(sampler: Sampler, palette: ColorSupport) -> List<Text> {
   is_chart = palette is not (:ansi256 | :true_color)
   var frame = Frame.new((2 * size + key_columns, title_rows + size))
   sampler.hoop.draw(edit frame)
-  draw_stars(edit frame, sampler)
-  draw_sea(edit frame, sampler, is_chart)
+  draw_marks(edit frame, sampler, is_chart)
   draw_berg(edit frame, sampler, is_chart)
   draw_labels(edit frame, sampler, is_chart)
   var rows = frame.runs()
@@ -83,44 +82,75 @@ pub fn lines(sampler: Sampler, palette: ColorSupport) -> List<Text> {
   rows.map(runs => tui.format_runs(runs, palette))
 }
 
-// Puts one character on the bare cloth. Whatever is behind the wood is left out.
-fn embroider(edit frame: Frame, sampler: Sampler, cell: (Int, Int), mark: Str, ink: Color) {
-  (column, row) = cell
-  if not sampler.hoop.is_cloth(column, row) { return }
-  frame.put(column, row, mark, Style { color: ink, background: sampler.hoop.cloth_color(row) })
+// What may be sewn in one cell of the bare cloth. The last three are a thread as it drifts.
+pub table Figure | character: Str {
+  star           | "·"
+  twinkle        | "+"
+  running_stitch | "━"
+  ripple         | "~"
+  calm           | "─"
+  bent_left      | "("
+  twisted        | "s"
+  bent_right     | ")"
+}
+
+pub data Mark { cell: Cell, figure: Figure, ink: Color }
+
+// The stars and the sea, without whatever is behind the wood. A later mark hides an earlier one in
+// the same cell, and the berg and the needle hide them all.
+pub fn marks(sampler: Sampler, is_chart: Bool) -> List<Mark> {
+  var all = star_marks(sampler) + sea_marks(sampler, is_chart)
+  all.retain(mark => sampler.hoop.is_cloth(mark.cell.0, mark.cell.1))
+  all
+}
+
+fn draw_marks(edit frame: Frame, sampler: Sampler, is_chart: Bool) {
+  for mark in marks(sampler, is_chart) {
+    (column, row) = mark.cell
+    style = Style { color: mark.ink, background: sampler.hoop.cloth_color(row) }
+    frame.put(column, row, mark.figure.character, style)
+  }
 }
 
 // Where the stars are, in hundredths of the hoop's width and height.
 const stars = [(20, 20), (27, 13), (35, 18), (40, 8), (58, 10), (66, 17), (71, 12), (81, 21)]
 
-fn draw_stars(edit frame: Frame, sampler: Sampler) {
+fn star_marks(sampler: Sampler) -> List<Mark> {
   size = sampler.hoop.size
+  var sky = List<Mark>()
   for at, (across, down) in stars {
-    mark = if (sampler.frame / 16 + at) % 3 == 0 { "+" } else { "·" }
+    figure: Figure = if (sampler.frame / 16 + at) % 3 == 0 { :twinkle } else { :star }
     cell = (2 * size * across / 100, title_rows + size * down / 100)
-    embroider(edit frame, sampler, cell, mark, color(starlight))
+    sky.push(Mark { cell, figure, ink: color(starlight) })
   }
+
+  sky
 }
 
-fn draw_sea(edit frame: Frame, sampler: Sampler, is_chart: Bool) {
+const drifting: [Figure; 4] = [:bent_left, :twisted, :bent_right, :twisted]
+
+fn sea_marks(sampler: Sampler, is_chart: Bool) -> List<Mark> {
   (_, surface) = sampler.hoop.cell_of(Spot { x: 0, y: surface_row })
   swell = sampler.frame / 5
+  var water = List<Mark>()
   for column in 0..2 * sampler.hoop.size {
     if (column - swell).floor_mod(3) != 0 {
-      embroider(edit frame, sampler, (column, surface), "━", color(foam))
+      water.push(Mark { cell: (column, surface), figure: :running_stitch, ink: color(foam) })
     }
   }
 
   for thread in sampler.sea.threads {
     (column, row) = thread.cell()
-    mark = if thread.has_joined() {
-      if (column + 2 * row - swell).floor_mod(12) < 6 { "~" } else { "─" }
+    figure: Figure = if thread.has_joined() {
+      if (column + 2 * row - swell).floor_mod(12) < 6 { :ripple } else { :calm }
     } else {
-      ["(", "s", ")", "s"][(column + row + sampler.frame / 3).floor_mod(4)]
+      drifting[(column + row + sampler.frame / 3).floor_mod(4)]
     }
 
-    embroider(edit frame, sampler, (column, row), mark, thread_color(thread, is_chart))
+    water.push(Mark { cell: (column, row), figure, ink: thread_color(thread, is_chart) })
   }
+
+  water
 }
 
 // The water tints a thread that has joined the waves, if there are enough colors for that.
@@ -146,14 +176,15 @@ fn draw_berg(edit frame: Frame, sampler: Sampler, is_chart: Bool) {
     }
   }
 
-  needle = sampler.hoop.cell_of(Spot { x: sampler.needle_x(), y: surface_row })
-  if sampler.hoop.is_cloth(needle.0, needle.1) {
-    frame.put(needle.0, needle.1, "/", Style {
-      color: color(snow),
-      background: color(shadow),
-      bold: true,
-    })
+  if needle_cell(sampler) is some((column, row)) {
+    frame.put(column, row, "/", Style { color: color(snow), background: color(shadow), bold: true })
   }
+}
+
+// This is none unless the needle is on the cloth.
+pub fn needle_cell(sampler: Sampler) -> Cell? {
+  (column, row) = sampler.hoop.cell_of(Spot { x: sampler.needle_x(), y: surface_row })
+  if sampler.hoop.is_cloth(column, row) { some((column, row)) } else { none }
 }
 
 fn draw_seam_stitch(edit frame: Frame, column: Int, row: Int, floss: Floss, is_chart: Bool) {
