@@ -5,6 +5,7 @@ import extra/tui { Color }
 import ./canvas { Canvas, Paint, Point, black, coverage }
 import ./hoop { Hoop }
 import ./ice { Spot }
+import ./lettering
 import ./needlework { brass_piece, needle, ring, strand, weave }
 import ./picture { Floss, Mark, ice_style, needle_cell, title_rows }
 import ./pose { surface_row }
@@ -18,9 +19,10 @@ const square = 20
 // The pixels around the squares that the printed hoop takes up.
 const side_margin = 60
 const top_margin = 80
-const bottom_margin = 140
+const bottom_margin = 160
 
 const linen: Paint = vec3(238.0, 230.0, 214.0)
+const navy: Paint = vec3(34.0, 56.0, 124.0)
 const inner_wood: Paint = vec3(204.0, 164.0, 106.0)
 const outer_wood: Paint = vec3(224.0, 184.0, 122.0)
 
@@ -38,6 +40,7 @@ pub fn paint(sampler: Sampler) -> Canvas {
     needle(edit canvas, middle_of_cell(cell) + vec2(-4.0, 4.0), paint_of(picture.color(floss.dye)))
   }
 
+  sew_title(edit canvas, sampler)
   canvas
 }
 
@@ -179,4 +182,11 @@ fn paint_hoop(edit canvas: Canvas, hoop: Hoop) {
   }
 
   brass_piece(edit canvas, screw + vec2(46.0, 0.0), vec2(10.0, 9.0), is_grooved: true)
+}
+
+fn sew_title(edit canvas: Canvas, sampler: Sampler) {
+  (name, number) = picture.title(sampler)
+  bottom = center(sampler.hoop) + vec2(0.0, outer_radius(sampler.hoop))
+  lettering.sew(edit canvas, name, bottom + vec2(0.0, 64.0), 4.8, navy)
+  lettering.sew(edit canvas, number, bottom + vec2(0.0, 112.0), 3.2, navy)
 }

@@ -1,4 +1,5 @@
 import /test/pictures { wrong_picture }
+import /test/pixels { read_png }
 import ./png
 
 fn file_of(sampler: Sampler) -> List<u8> { png.encode(paint(sampler)) }
@@ -37,5 +38,19 @@ test "the needle is there as it crosses the cloth, with the seam sewn only behin
   for frame in [3, 4, 12, 20, 36, 38] {
     while sampler.frame < frame { sampler.advance() }
     expect fault_in(sampler, file_of(sampler)) == none
+  }
+}
+
+test "the longest title fits under the smallest hoop, with a gap after each character" {
+  set_time_limit(120s)
+  pixels = read_png(file_of(Sampler(Hoop { size: 21 }, 4294967295))) else never
+  for (top, bottom, text) in [(530, 595, "IcebergSampler"), (595, 660, "No.4294967295,size21")] {
+    var is_inked = List.filled_by(pixels.width, x => {
+      List.filled_by(bottom - top, y => pixels.at(x, top + y)).any(pixel => pixel.x < 100.0)
+    })
+
+    expect not is_inked[..40].has(true) and not is_inked.last_items(40).has(true)
+    is_inked.dedup()
+    expect is_inked.count(has_ink => has_ink) == text.size
   }
 }

@@ -212,10 +212,16 @@ pub fn ice_style(sampler: Sampler, stitch: Spot, square: Spot) -> Style {
   Style { color: color(dye), background: color(mix(deep_ground, dye, 4.0 * grain)), bold: true }
 }
 
+// The words to the left of the clasp, and those to its right.
+pub fn title(sampler: Sampler) -> (Text, Text) {
+  ("Iceberg Sampler", "No. {sampler.seed}, size {sampler.hoop.size}")
+}
+
 fn draw_labels(edit frame: Frame, sampler: Sampler, is_chart: Bool) {
   size = sampler.hoop.size
-  frame.put(size - 21, 0, "Iceberg Sampler", Style { bold: true })
-  frame.put(size + 6, 0, "No. {sampler.seed}, size {size}", Style {})
+  (name, number) = title(sampler)
+  frame.put(size - 21, 0, name, Style { bold: true })
+  frame.put(size + 6, 0, number, Style {})
   for at, floss in Floss.all[..sampler.berg.seams.size] {
     row = title_rows + size / 2 - 5 + 2 * at
     draw_seam_stitch(edit frame, 2 * size + 2, row, floss, is_chart)
