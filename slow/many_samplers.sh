@@ -3,4 +3,10 @@
 set -eu
 cd "$(dirname "$0")/.."
 stet build
-PROGRAM=$PWD/tmp/main stet run test/every_frame.stet -- 10
+project=$PWD
+
+# The pictures are saved in the working folder.
+pictures=$(mktemp -d)
+trap 'rm -r "$pictures"' EXIT
+cd "$pictures"
+PROGRAM=$project/tmp/main stet run "$project/test/every_frame.stet" -- 10

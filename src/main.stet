@@ -2,9 +2,12 @@ import cli
 import io
 import terminal
 import ./chart
+import ./embroidery
 import ./hoop { Hoop, HoopSize }
+import ./keepsake
 import ./picture
 import ./player
+import ./png
 import ./sampler { Rest, Sampler }
 import ./screen { Screen }
 
@@ -12,17 +15,22 @@ type Speed = Int where 1 <= it <= 1000
 
 // An iceberg in cross-stitch melts and rolls over, keeping every old waterline as a seam.
 data Options {
-  seed: u32?,         // which sampler to stitch (default: any)
-  size: HoopSize?,    // the hoop's height in rows (default: as large as fits)
-  speed: Speed = 12,  // frames a second on a terminal
-  last: Bool,         // print only the last frame
-  rest: Rest?,        // print only the frame that ends this rest
-  chart: Bool,        // print a counted chart of that rest, or else of the last
-  color: Bool,        // use full color, even in a file or a pipe
+  seed: u32?,          // which sampler to stitch (default: any)
+  size: HoopSize?,     // the hoop's height in rows (default: as large as fits)
+  speed: Speed = 12,   // frames a second on a terminal
+  last: Bool,          // print only the last frame
+  rest: Rest?,         // print only the frame that ends this rest
+  chart: Bool,         // print a counted chart of that rest, or else of the last
+  picture: cli.File?,  // save the frame that it ends on as a PNG, in a new file
+  color: Bool,         // use full color, even in a file or a pipe
 } where not (last and rest is not none), "--rest can't be used with --last"
 
 Options is cli.Cli {
-  seed as "--seed N", size as "--size ROWS", speed as "--speed FPS", rest as "--rest N"
+  seed as "--seed N",
+  size as "--size ROWS",
+  speed as "--speed FPS",
+  rest as "--rest N",
+  picture as "--picture FILE"
 }
 
 // The one rest to print, or none if the sampler is to be played.
@@ -56,6 +64,10 @@ fn main() -> u8 {
     )
   }
 
+  if options.picture is some(file) {
+    keepsake.check(file.path()) catch e { return io.report(1, "iceberg: {e}") }
+  }
+
   var sampler = Sampler(Hoop { size }, options.seed else u32(Random.below(10_000))) catch _ {
     return io.report(1, "iceberg: no berg would roll five times, so try another --seed")
   }
@@ -73,11 +85,26 @@ fn main() -> u8 {
     } else {
       output.show(sampler)
     }
+  } else {
+    if is_in_place and window is some((_, rows)) { screen.make_room(rows) }
+    output = player.run(sampler, output) catch e { return io.report(1, "iceberg: {e}") }
 
-    return 0
+    // The player may have gone on to a frame that there was never room for.
+    if options.picture is not none { sampler.skip_to_frame(output.frame_shown) }
   }
 
-  if is_in_place and window is some((_, rows)) { screen.make_room(rows) }
-  player.run(sampler, output) catch e { return io.report(1, "iceberg: {e}") }
+  if options.picture is some(file) { keep_picture(file.path(), sampler) } else { 0 }
+}
+
+fn keep_picture(path: Path, sampler: Sampler) -> u8 {
+  // A run whose output is lost doesn't end with 0, so it mustn't leave a picture.
+  if Stdout.flush() is :failed(reason) {
+    return io.report(101, "iceberg: output was lost: {reason}")
+  }
+
+  keepsake.save(path, png.encode(embroidery.paint(sampler))) catch e {
+    return io.report(1, "iceberg: {e}")
+  }
+
   0
 }

@@ -1,9 +1,13 @@
 // These tests run the real main on a simulated machine.
 import sim
 import extra/tui
-import server/scenarios { CommandResult, HostProcess, run_command, start_command }
+import server/scenarios {
+  CommandResult, HostProcess, main_host, read_file, read_file_bytes, run_command, start_command,
+  write_file,
+}
 import /test/charts { wrong_chart }
 import /test/frames
+import /test/pictures { wrong_picture }
 import /test/printed
 import /test/viewer { Rows, Viewer, captioned, complaint, film, prompt, rows_of }
 
@@ -346,5 +350,83 @@ test "a chart on a terminal is plain, and doesn't wait for room or for a command
     expect user.process.exit_code() == 0
     expect rows_of(user.process.terminal_output())
       == rows_of(run_command("{small} --rest 6 --chart").stdout)
+  })
+}
+
+fn saved(name: Str) -> List<u8> { read_file_bytes(name) else panic("no picture was saved") }
+
+fn files() -> List<Text> { main_host().edit_disk(disk => disk.files.keys()) }
+
+test "with a picture, a run prints the same, and saves the frame that it ended on" with scenarios {
+  set_time_limit(240s)
+  (options, input) = each(("--last", ""), ("--rest 2", ""), ("", "20\nq\n"), ("", "e\n"))
+  with_tool(() => {
+    result = run_command("{small} {options} --color", input: input)
+    expect run_command("{small} {options} --color --picture berg.png", input: input) == result
+    frame = result.stdout.lines().last_items(frame_lines)
+    expect wrong_picture(21, frame, saved("berg.png")) == none
+    expect files() == ["berg.png"]
+  })
+}
+
+test "a picture that can't be made is reported before the first frame" with scenarios {
+  with_tool(() => {
+    write_file("taken.png", "mine")
+    for name in ["taken.png", "missing/berg.png", "taken.png/berg.png"] {
+      result = run_command("{small} --picture {name}")
+      expect result.exit_code == 1 and result.stdout == "" and result.stderr.contains(name)
+    }
+
+    expect files() == ["taken.png"] and read_file("taken.png") == "mine"
+  })
+}
+
+test "no picture is left by a refusal, by Ctrl-C or by a reader that goes away" with scenarios {
+  set_time_limit(120s)
+  with_tool(() => {
+    expect run_command("--rest 7 --picture berg.png").exit_code == 2
+    expect start_command("--size 22 --picture berg.png", has_terminal: true).wait_for_exit(1s) == 2
+
+    var user = Viewer("{small} --picture berg.png", 80, 30)
+    user.type_line("")
+    user.watch(1s)
+    expect files().is_empty()
+    user.process.signal(:int)
+    expect user.process.wait_for_exit(1s) == 130
+
+    unread = start_command("{small} --last --picture berg.png")
+    unread.close_output()
+    expect unread.wait_for_exit(1m) == 141
+    expect files().is_empty()
+  })
+}
+
+test "of two runs that save under one name at once, one is saved and one is told" with scenarios {
+  set_time_limit(240s)
+  with_tool(() => {
+    scenarios.check_concurrent(
+      "{small} --rest 1 --picture berg.png",
+      "--seed 2 --size 21 --rest 1 --picture berg.png",
+    )
+  })
+}
+
+test "after q while waiting for room, the picture is of the frame that last showed" with scenarios {
+  set_time_limit(120s)
+  with_tool(() => {
+    var user = Viewer("{small} --picture berg.png", 80, 30)
+    user.type_line("20")
+    user.watch(5s)
+
+    // It's measured after the line and after the signal. So it only seems to have shrunk once the
+    // player has skipped to the end.
+    for _ in 0..2 { Terminal.size.answer_next(:ok(80, 30)) }
+    user.process.type_text("e\r")
+    user.resize(50, 24)
+    user.watch(1s)
+    user.type_line("q")
+    expect user.process.wait_for_exit(1s) == 0
+    _ = run_command("{small} --picture piped.png", input: "20\nq\n")
+    expect saved("berg.png") == saved("piped.png")
   })
 }

@@ -49,12 +49,13 @@ type Player {
 }
 
 // Shows the first frame, and then obeys commands until the last frame or a quit. When the input
-// ends, the rest of the sampler plays by itself.
-pub fn run(take sampler: Sampler, take screen: Screen) {
+// ends, the rest of the sampler plays by itself. Returns the screen as it was left.
+pub fn run(take sampler: Sampler, take screen: Screen) -> Screen {
   is_live = Terminal.is_terminal(:input) and Terminal.is_terminal(:output)
   goal = pause_at(sampler)
   var player = Player { sampler, screen, input: io.stdin(), is_live, goal }
   sockets.receive_signals([:winch], resizes => player.play(resizes))
+  player.screen
 }
 
 fn Player.play(edit self, resizes: SignalQueue) {

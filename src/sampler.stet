@@ -148,6 +148,10 @@ pub fn Sampler.skip_to_rest(edit self, rest: Rest) {
   }
 }
 
+pub fn Sampler.skip_to_frame(edit self, frame: Int) {
+  while @frame < frame { @advance() }
+}
+
 fn Sampler.is_ending_rest(self, rest: Rest) -> Bool {
   @berg.seams.size == rest and @since_seam == paling_frames - 1
 }

@@ -43,6 +43,8 @@ pub type Screen {
   palette: ColorSupport,
   is_in_place: Bool,
   pub readonly frame_time: Duration,
+  // The number of the frame that last showed, or of the first if none has.
+  pub readonly frame_shown: Int = 0,
   // In place, the first of these that there is stands in for the caption.
   complaint: Complaint? = none,
   choices: Text? = none,
@@ -84,6 +86,7 @@ pub fn Screen.show(edit self, sampler: Sampler) {
     return
   }
 
+  @frame_shown = sampler.frame
   lines = picture.lines(sampler, @palette)
   caption = @caption(sampler)
   if @is_in_place {

@@ -2,9 +2,11 @@
 // An argument makes it play that many times as many.
 import cores
 import exec
+import io
 import random
 import ./charts { wrong_chart }
 import ./frames
+import ./pictures { wrong_picture }
 import ./printed
 
 // Each size, and how many numbers are drawn for it. Small hoops are the quickest to plan.
@@ -19,14 +21,19 @@ const covered_seam = (34, 48)
 fn report(size: Int, seed: Int) -> Text? {
   program = Env.get("PROGRAM") else panic("stet test --scripts names the program")
   output = exec.output("{program} --seed {seed} --size {size}", timeout: 120s)
-  last = exec.output("{program} --seed {seed} --size {size} --last --color", timeout: 120s)
+  number = 100 * seed + size
+  last = exec.output(
+    "{program} --seed {seed} --size {size} --last --color --picture picture-{number}",
+    timeout: 120s,
+  )
   fault = printed.fault_with_colors(size, output, last)
-    else wrong_keepsake("{program}", size, seed, output)
+    else wrong_picture(size, last.lines(), io.read("./picture-{number}"))
+    else wrong_rest("{program}", size, seed, output)
   "--seed {seed} --size {size}: {try fault}"
 }
 
-// Keeps one of a sampler's rests, and judges that by the frame that was played.
-fn wrong_keepsake(program: Path, size: Int, seed: Int, output: Str) -> Text? {
+// Charts one of a sampler's rests, and judges that by the frame that was played.
+fn wrong_rest(program: Path, size: Int, seed: Int, output: Str) -> Text? {
   rest = 1 + seed % 6
   frame = frames.read_all(size, output).last_where(frame => {
     frame.seams.size == rest and (rest == 6 or frame.caption.starts_with("It rests"))

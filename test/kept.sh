@@ -11,5 +11,19 @@ echo q | "$PROGRAM" --seed 2 --size 26 --rest 2 --chart --color > out
 diff "$kept/2-26-chart-2.txt" out
 "$PROGRAM" --seed 2 --size 44 --rest 1 --chart > out
 diff "$kept/2-44-chart-1.txt" out
-"$PROGRAM" --seed 1 --size 26 --rest 1 --chart > out
+"$PROGRAM" --seed 1 --size 26 --rest 1 --chart --picture first.png > out
 diff "$kept/1-26-chart-1.txt" out
+
+# However a frame is reached, its picture has the same bytes.
+printf '59\nq\n' | "$PROGRAM" --seed 1 --size 26 --color --picture played.png > out
+cmp first.png played.png
+
+printf '2\nq\n' | "$PROGRAM" --seed 4 --size 21 --picture berg.png > out
+diff "$kept/4-21-opening.txt" out
+cp berg.png before.png
+code=0
+echo e | "$PROGRAM" --seed 5 --size 21 --picture berg.png > out 2> error || code=$?
+test $code -eq 1
+test ! -s out
+grep -q berg.png error
+cmp before.png berg.png

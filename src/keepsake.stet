@@ -1,0 +1,43 @@
+// Saves a picture under a name that nothing has yet, whole or not at all.
+import io
+import sockets
+import tasks
+
+// What a trial save fails with, so that it leaves nothing.
+type OnlyTrying {}
+
+// Fails if something has the name, or a file can't be made there.
+pub fn check(path: Path) {
+  if io.exists(path) { fail io.error(path, :exists) }
+  tidily(() => io.save_with(path, _ => fail OnlyTrying {})) catch OnlyTrying(_) {}
+}
+
+pub fn save(path: Path, picture: [u8]) {
+  if io.exists(path) { fail io.error(path, :exists) }
+  tidily(() => {
+    io.save_new(path, picture) catch e {
+      // A save's last step is to sync the folder. If just that failed, the picture is there.
+      if e.reason == :exists or not holds(path, picture) { fail e }
+    }
+  })
+}
+
+fn holds(path: Path, picture: [u8]) -> Bool {
+  contents = io.read(path, max_bytes: picture.size) catch _ { return false }
+  contents == picture
+}
+
+// A signal still ends the program, but not until the save has removed its temporary file.
+fn tidily<E>(work: fn() fails E) fails E {
+  (failure, received) = sockets.until_signal([:int, :term, :hup], 5s, () => {
+    work() catch e { return some(e) }
+    none
+  })
+
+  if received is some(signal) {
+    Signals.exit_with_signal(signal)
+    tasks.quit(signal.exit_code())
+  }
+
+  if take failure is some(e) { fail e }
+}

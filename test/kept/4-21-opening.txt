@@ -1,0 +1,69 @@
+Iceberg Sampler  ╾─█══█─┨  No. 4, size 21
+             ▄▄▄██████████▄▄▄             
+         ▄▄██▀▀▀+         ▀▀▀██▄▄         
+       ▄██▀·      XX    ·    + ▀██▄       
+     ▄█▀      · XXXX       ·      ▀█▄     
+   ▄██  +       XXXXXX    XXXX    · ██▄   
+  ▄█▀     XXXXXXXXXXXXXXXXXXXXXX     ▀█▄    @@ poppy
+ ▄█▀━━ ━××××××××××××××××××××××××━ ━━ ━▀█▄ 
+ ██     ××××××××××××××××××××××××××     ██ 
+██      ××××××××××××××××××××××××××      ██
+██    ××××××××××××××××××××××××××××××    ██
+██    ××××××××××××××××××××××××××××××    ██
+██    ××××××××××××××××××××××××××××××    ██
+██      ××××××××××××××××××××××××××      ██
+ ██     ××××××××××××××××××××××××××     ██ 
+ ▀█▄      ××××××××××××××××××××××      ▄█▀ 
+  ▀█▄         ××××××××××××××××       ▄█▀  
+   ▀██          ××××××××××××        ██▀   
+     ▀█▄            ××××××        ▄█▀     
+       ▀██▄                    ▄██▀       
+         ▀▀██▄▄▄          ▄▄▄██▀▀         
+             ▀▀▀██████████▀▀▀             
+It rests, and the sea sews a seam.
+Iceberg Sampler  ╾─█══█─┨  No. 4, size 21
+             ▄▄▄██████████▄▄▄             
+         ▄▄██▀▀▀+         ▀▀▀██▄▄         
+       ▄██▀·      XX    ·    + ▀██▄       
+     ▄█▀      · XXXX       ·      ▀█▄     
+   ▄██  +       XXXXXX    XXXX    · ██▄   
+  ▄█▀     XXXXXXXXXXXXXXXXXXXXXX     ▀█▄    @@ poppy
+ ▄█▀━━ ━××××××××××××××××××××××××━ ━━ ━▀█▄ 
+ ██     ××××××××××××××××××××××××××     ██ 
+██      ××××××××××××××××××××××××××      ██
+██    ××××××××××××××××××××××××××××××    ██
+██    ××××××××××××××××××××××××××××××    ██
+██    ××××××××××××××××××××××××××××××    ██
+██      ××××××××××××××××××××××××××      ██
+ ██     ××××××××××××××××××××××××××     ██ 
+ ▀█▄      ××××××××××××××××××××××      ▄█▀ 
+  ▀█▄         ××××××××××××××××       ▄█▀  
+   ▀██          ××××××××××××        ██▀   
+     ▀█▄            ××××××        ▄█▀     
+       ▀██▄                    ▄██▀       
+         ▀▀██▄▄▄          ▄▄▄██▀▀         
+             ▀▀▀██████████▀▀▀             
+It rests, and the sea sews a seam.
+Iceberg Sampler  ╾─█══█─┨  No. 4, size 21
+             ▄▄▄██████████▄▄▄             
+         ▄▄██▀▀▀+         ▀▀▀██▄▄         
+       ▄██▀·      XX    ·    + ▀██▄       
+     ▄█▀      · XXXX       ·      ▀█▄     
+   ▄██  +       XXXXXX    XXXX    · ██▄   
+  ▄█▀     XXXXXXXXXXXXXXXXXXXXXX     ▀█▄    @@ poppy
+ ▄█▀━━ ━××××××××××××××××××××××××━ ━━ ━▀█▄ 
+ ██     ××××××××××××××××××××××××××     ██ 
+██      ××××××××××××××××××××××××××      ██
+██    ××××××××××××××××××××××××××××××    ██
+██    ××××××××××××××××××××××××××××××    ██
+██    ××××××××××××××××××××××××××××××    ██
+██      ××××××××××××××××××××××××××      ██
+ ██     ××××××××××××××××××××××××××     ██ 
+ ▀█▄      ××××××××××××××××××××××      ▄█▀ 
+  ▀█▄         ××××××××××××××××       ▄█▀  
+   ▀██          ××××××××××××        ██▀   
+     ▀█▄            ××××××        ▄█▀     
+       ▀██▄                    ▄██▀       
+         ▀▀██▄▄▄          ▄▄▄██▀▀         
+             ▀▀▀██████████▀▀▀             
+It rests, and the sea sews a seam.
