@@ -103,7 +103,8 @@ fn keep_picture(path: Path, sampler: Sampler) -> u8 {
   }
 
   keepsake.save(path, png.encode(embroidery.paint(sampler))) catch e {
-    return io.report(1, "iceberg: {e}")
+    screen.report_under_frame(sampler.hoop.size, "iceberg: {e}")
+    return 1
   }
 
   0

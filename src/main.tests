@@ -430,3 +430,23 @@ test "after q while waiting for room, the picture is of the frame that last show
     expect saved("berg.png") == saved("piped.png")
   })
 }
+
+test "a save that fails is reported under the whole frame, and leaves nothing" with scenarios {
+  set_time_limit(240s)
+  (rows, is_taken) = each((24, true), (30, false))
+  with_tool(() => {
+    var user = Viewer("{small} --picture berg.png", 80, rows)
+    if is_taken {
+      write_file("berg.png", "mine")
+    } else {
+      main_host().edit_disk(disk => { disk.free_bytes = 1000 })
+    }
+
+    user.type_line("e")
+    user.watch(1s)
+    reason = if is_taken { "it already exists" } else { "the disk is full" }
+    expect user.process.exit_code() == 1
+    expect user.window() == rows_of("{last_frame()}iceberg: \"berg.png\": {reason}")
+    expect files().map(name => read_file(name)) == if is_taken { [some("mine")] } else { [] }
+  })
+}

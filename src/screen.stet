@@ -68,6 +68,16 @@ pub fn make_room(rows: Int) {
   for _ in 1..rows { Console.print("") }
 }
 
+// Reports a failure as the program ends. In a window that only just holds the frame, a line break
+// would scroll the title away.
+pub fn report_under_frame(size: HoopSize, message: Str) {
+  if Terminal.is_terminal(:error) and measure() is some((_, rows)) and rows == size + extra_rows {
+    _ = Stderr.write(message)
+  } else {
+    io.print_error(message)
+  }
+}
+
 // Draws the frame, or in its place asks for a window that would hold it.
 pub fn Screen.show(edit self, sampler: Sampler) {
   // No frame is drawn in place unless the window has just been measured, and wasn't too small.

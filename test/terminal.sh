@@ -32,7 +32,7 @@ start() {
   session=$1
   term new-session -d -s "$session" -x 64 -y 29 -c "$PWD" "
     unset NO_COLOR; export TERM=xterm-256color
-    '$PROGRAM' --seed 1 --size 26; echo \$? > $session.code; head -n 1 > $session.left; sleep 60"
+    '$PROGRAM' --seed 1 --size 26 ${2-}; echo \$? > $session.code; head -n 1 > $session.left; sleep 60"
   soon shows 'Enter: play'
 }
 
@@ -71,3 +71,13 @@ resize 63 29
 soon shows_just request
 resize 80 30
 exits_leaving_nothing shows_just last
+
+# The name is taken during play, and the report has only the window's last row to go in.
+start taken '--picture berg.png'
+echo mine > berg.png
+press e Enter
+{ cat last; echo 'iceberg: "berg.png": it already exists'; } > report
+soon shows_just report
+soon test -s taken.code
+test "$(cat taken.code)" -eq 1
+test "$(cat berg.png)" = mine
