@@ -27,17 +27,16 @@ fn holds(path: Path, picture: [u8]) -> Bool {
   contents == picture
 }
 
-// A signal still ends the program, but not until the save has removed its temporary file.
+// Holds a signal until the work has removed its temporary file. If the work was done anyway, the
+// signal came too late, and the run ends as it would have.
 fn tidily<E>(work: fn() fails E) fails E {
   (failure, received) = sockets.until_signal([:int, :term, :hup], 5s, () => {
     work() catch e { return some(e) }
     none
   })
 
-  if received is some(signal) {
-    Signals.exit_with_signal(signal)
-    tasks.quit(signal.exit_code())
-  }
-
-  if take failure is some(e) { fail e }
+  e = take failure else return
+  signal = received else fail e
+  Signals.exit_with_signal(signal)
+  tasks.quit(signal.exit_code())
 }

@@ -401,13 +401,29 @@ test "no picture is left by a refusal, by Ctrl-C or by a reader that goes away" 
   })
 }
 
+// Saves its argument as a picture would be, since a sampler takes too long to plan for each run.
+fn save_argument() -> u8 {
+  keepsake.check("berg.png") catch e { return io.report(1, "{e}") }
+  keepsake.save("berg.png", "{Env.args()[0]}") catch e { return io.report(1, "{e}") }
+  0
+}
+
 test "of two runs that save under one name at once, one is saved and one is told" with scenarios {
-  set_time_limit(240s)
-  with_tool(() => {
-    scenarios.check_concurrent(
-      "{small} --rest 1 --picture berg.png",
-      "--seed 2 --size 21 --rest 1 --picture berg.png",
-    )
+  scenarios.run(save_argument, autostart: false, () => {
+    scenarios.check_concurrent("first", each("first", "second"))
+  })
+}
+
+test "whenever Ctrl-C comes, a run ends with 0 and the whole picture, or leaves nothing"
+    with scenarios {
+  delay = 500us * each(0..40)
+  scenarios.run(save_argument, autostart: false, () => {
+    process = start_command("whole")
+    _ = process.wait_for_exit(delay)
+    process.signal(:int)
+    code = process.wait_for_exit(1m)
+    expect (code, files().map(name => read_file(name))) is (some(0), [some("whole")])
+      | (some(130), [])
   })
 }
 
