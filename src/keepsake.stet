@@ -8,6 +8,9 @@ type OnlyTrying {}
 
 // Fails if something has the name, or a file can't be made there.
 pub fn check(path: Path) {
+  claim io.save_with never returned _
+  claim io.save_new never called
+
   if io.exists(path) { fail io.error(path, :exists) }
   tidily(() => io.save_with(path, _ => fail OnlyTrying {})) catch OnlyTrying(_) {}
 }

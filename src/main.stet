@@ -44,7 +44,16 @@ const usual_size = 34
 // Every frame goes by way of `show`, whose claim keeps it out of a window that's too small.
 claim never uses picture.lines except [Screen.show]
 
+// Only `save_new` can leave a file, and it never replaces one. The other save is just a trial.
+claim never uses files except [files.read, io.save_with, io.save_new]
+
 fn main() -> u8 {
+  claim io.save_with never returned _
+  claim io.save_new.calls.size <= 1
+
+  // A run that has saved a picture ends with 0.
+  claim if keepsake.save returned _ { result == 0 }
+
   options = cli.read<Options>("iceberg") catch e { return cli.report(e) }
   window = screen.measure()
   largest = if window is some((columns, rows)) {

@@ -34,14 +34,19 @@ pub fn stitches(sampler: Sampler) -> Map<Spot, Stitch> {
   pose = sampler.berg.pose()
   var sewn = Map<Spot, Stitch>()
   for spot in sampler.berg.ice.stitches {
+    invariant every place, stitch in sewn {
+      pose.on_cloth(stitch.spot) returns _ and pose.on_cloth(stitch.spot) == place
+    }
+
     square = pose.on_cloth(spot)
     yarn: Yarn = match sampler.seam_at(pose, square) {
       some(seam) => :seam(seam)
       none => if square.y >= 0 { :white } else { :blue }
     }
 
-    prove every other: Spot { other == spot or pose.on_cloth(other) != square } by {
-      stitches_never_collide(pose, other, spot)
+    // So this takes no other stitch's place.
+    prove if sewn.get(square) is some(other) { other.spot == spot } by {
+      if sewn.get(square) is some(other) { stitches_never_collide(pose, other.spot, spot) }
     }
 
     sewn[square] = Stitch { spot, yarn }
