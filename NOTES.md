@@ -60,5 +60,6 @@ None.
 - A picture's name is taken even by a folder or a broken link. Missing folders aren't made.
 - A run whose output is lost, as after `| head`, doesn't end with 0, and so saves no picture.
 - Once the whole picture has its name, it counts as saved, even if its folder can't then be synced.
+- Ctrl-C during the save itself may come too late to stop it, and the run then ends with 0.
 - If saving fails in a window with no row to spare, the report has no line break after it, since
   that would scroll the title away.
