@@ -25,6 +25,8 @@ None.
     thread, and a chart's counts are those of its grid.
 13. A picture is saved whole or not at all, and never changes anything that was already there.
 14. The same frame always gives a picture with the same bytes.
+15. The whole of a name can be read in the last frame, and in its picture.
+16. A signed sampler has the same berg as an unsigned one, in every frame.
 
 ## Other rules
 - A lean of up to 23 degrees counts as the same rest, and leaves no new seam.
@@ -57,9 +59,18 @@ None.
 - A chart that's under ten stitches wide has an empty line where its columns' numbers would be.
 - After `q` in a window that never had room for a frame, the picture is of the first frame.
 - A picture shows the stitch that the needle is passing through, though a terminal hides half of it.
-- A picture's name is taken even by a folder or a broken link. Missing folders aren't made.
+- A picture's file name is taken even by a folder or a broken link. Missing folders aren't made.
 - A run whose output is lost, as after `| head`, doesn't end with 0, and so saves no picture.
 - Once the whole picture has its name, it counts as saved, even if its folder can't then be synced.
 - Ctrl-C during the save itself may come too late to stop it, and the run then ends with 0.
 - If saving fails in a window with no row to spare, the report has no line break after it, since
   that would scroll the title away.
+- A name never hides a freed thread or the berg, and never moves them. Where they leave it no room
+  in the third row from the bottom, it's centered in the nearest row that has room, or the higher of
+  two. It may hide stars or the sea's running stitch.
+- A name keeps a column clear of the berg at each end, since a seam's symbols could be read as
+  letters. It may touch a thread.
+- If no row has room for a name, the run is refused with exit code 1 before the first frame.
+- Whatever follows `--name` is the name, even if it starts with `-`. Spaces inside it are all kept,
+  and a tab at its end is refused.
+- In a picture, a signed name has a slash through each zero, to tell it from an O.
