@@ -10,6 +10,7 @@ import ./player
 import ./png
 import ./sampler { Rest, Sampler }
 import ./screen { Screen }
+import ./signature { Signature, name_rule, read_name }
 
 type Speed = Int where 1 <= it <= 1000
 
@@ -22,6 +23,7 @@ data Options {
   rest: Rest?,         // print only the frame that ends this rest
   chart: Bool,         // print a counted chart of that rest, or else of the last
   picture: cli.File?,  // save the frame that it ends on as a PNG, in a new file
+  name: cli.AnyText?,  // sign the last frame with a name of up to 18 characters
   color: Bool,         // use full color, even in a file or a pipe
 } where not (last and rest is not none), "--rest can't be used with --last"
 
@@ -30,7 +32,8 @@ Options is cli.Cli {
   size as "--size ROWS",
   speed as "--speed FPS",
   rest as "--rest N",
-  picture as "--picture FILE"
+  picture as "--picture FILE",
+  name as "--name TEXT"
 }
 
 // The one rest to print, or none if the sampler is to be played.
@@ -55,6 +58,11 @@ fn main() -> u8 {
   claim if keepsake.save returned _ { result == 0 }
 
   options = cli.read<Options>("iceberg") catch e { return cli.report(e) }
+  name = if options.name is some(typed) { read_name(typed.text()) } else { none }
+  if options.name is not none and name is none {
+    return cli.report(cli.invalid("iceberg", "--name must be {name_rule}"))
+  }
+
   window = screen.measure()
   largest = if window is some((columns, rows)) {
     screen.largest_hoop(columns, rows)
@@ -81,10 +89,16 @@ fn main() -> u8 {
     return io.report(1, "iceberg: no berg would roll five times, so try another --seed")
   }
 
+  signed = if name is some(letters) { signature.plan(sampler, letters) } else { none }
+  if name is not none and signed is none {
+    return io.report(1, "iceberg: the berg leaves no room for that --name, so try a shorter one")
+  }
+
   var output = Screen(
     palette: if options.color { :true_color } else { palette },
     is_in_place: is_in_place,
     frame_time: if Terminal.is_terminal(:output) { 1s / options.speed } else { 0s },
+    signature: signed,
   )
 
   if options.chosen_rest() is some(rest) {

@@ -466,3 +466,32 @@ test "a save that fails is reported under the whole frame, and leaves nothing" w
     expect files().map(name => read_file(name)) == if is_taken { [some("mine")] } else { [] }
   })
 }
+
+// This sampler has a thread in the third row from the bottom, so a long name goes in the one above.
+const long_name = "--name \"-Mary-Jo & Ida, X.\""
+
+fn signed_last_frame() -> Text {
+  var lines = last_frame().lines().map(line => "{line}")
+  expect lines[19].char_list()[12..30].any(mark => mark is '~' | '─')
+  lines[18] = lines[18].replace("▄{" ".repeat(26)}▄", "▄    -MARY-JO & IDA, X.    ▄")
+  lines.join("\n") + "\n"
+}
+
+test "a name is all that signing adds, and only to the last frame" with scenarios {
+  set_time_limit(240s)
+  with_tool(() => {
+    earlier = run_command(small).stdout.strip_suffix(last_frame()) else never
+    expect run_command("{small} {long_name}")
+      == CommandResult { stdout: earlier + signed_last_frame() }
+  })
+}
+
+test "a terminal keeps the name in its last frame" with scenarios {
+  set_time_limit(120s)
+  with_tool(() => {
+    var user = Viewer("{small} {long_name}", 54, 24)
+    user.type_line("e")
+    user.watch(1s)
+    expect user.process.exit_code() == 0 and user.window() == rows_of(signed_last_frame())
+  })
+}

@@ -5,6 +5,7 @@ import ./ice { Spot, nearest }
 import ./pose { surface_row }
 import ./sampler { Mood, Sampler }
 import ./sea { Cell, Thread }
+import ./signature { Signature }
 
 // What the picture needs besides the hoop: a row above it for the title, and a key on its right.
 pub const title_rows = 1
@@ -30,7 +31,7 @@ const snow: Dye = (250, 253, 255)
 const wet_ice: Dye = (64, 140, 250)
 const deep_ice: Dye = (36, 76, 208)
 const deep_ground: Dye = (12, 28, 112)
-const starlight: Dye = (214, 204, 160)
+pub const starlight: Dye = (214, 204, 160)
 const foam: Dye = (150, 215, 240)
 const wave: Dye = (56, 116, 172)
 const shadow: Dye = (6, 12, 40)
@@ -60,12 +61,17 @@ pub table caption(mood: Mood) -> Str {
   :finished => "Every way it has ever floated. Yours to keep."
 }
 
-pub fn lines(sampler: Sampler, palette: ColorSupport) -> List<Text> {
+pub fn lines(sampler: Sampler, palette: ColorSupport, signature: Signature? = none) -> List<Text> {
   size = sampler.hoop.size
   is_chart = palette is not (:ansi256 | :true_color)
   var frame = Frame.new((2 * size + key_columns, title_rows + size))
   sampler.hoop.draw(edit frame)
   draw_marks(edit frame, sampler, is_chart)
+  if signature is some(signed) and sampler.is_finished() {
+    style = Style { color: color(starlight), background: sampler.hoop.cloth_color(signed.row) }
+    frame.put(signed.column, signed.row, signed.name, style)
+  }
+
   draw_berg(edit frame, sampler, is_chart)
   draw_labels(edit frame, sampler, is_chart)
   var rows = frame.runs()

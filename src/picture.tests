@@ -84,8 +84,8 @@ test "once the needle has passed, each stitch is printed with the seam that the 
 }
 
 // The escape codes of each cell's style, row by row.
-fn styles(sampler: Sampler, palette: ColorSupport) -> List<List<Text>> {
-  lines(sampler, palette).map(line => {
+fn styles(sampler: Sampler, palette: ColorSupport, signed: Signature? = none) -> List<List<Text>> {
+  lines(sampler, palette, signed).map(line => {
     var cells = List<Text>()
     for run in line.split_text("\u{1b}[") {
       (codes, marks) = run.cut('m')
@@ -155,5 +155,20 @@ test "on any color terminal, every stitch and thread has cloth behind it" {
   cells = styles(sampler, palette)
   for (column, row), _ in yarn(sampler) {
     expect cells[row][column].contains(";48;") or cells[row][column].ends_with(";40")
+  }
+}
+
+test "on any color terminal, a name is in the stars' color, on the same cloth as the waves" {
+  set_time_limit(120s)
+  sampler = played(9999)
+  signed = signature.plan(sampler, "IDA") else never
+  for palette in [ColorSupport.ansi16, ColorSupport.ansi256, ColorSupport.true_color] {
+    cells = styles(sampler, palette, signed)
+    ((star_column, star_row), (wave_column, wave_row)) =
+      (star_marks(sampler)[0].cell, sampler.sea.threads[0].cell())
+    for codes in cells[signed.row][signed.column..signed.column + 3] {
+      expect ink(codes) == ink(cells[star_row][star_column])
+      expect codes.last_bytes(3) == cells[wave_row][wave_column].last_bytes(3)
+    }
   }
 }

@@ -5,6 +5,7 @@ import io
 import ./hoop { HoopSize }
 import ./picture
 import ./sampler { Sampler }
+import ./signature { Signature }
 
 // Below the picture are its caption and the line that the cursor waits on.
 const extra_rows = picture.title_rows + 2
@@ -41,6 +42,7 @@ type Complaint { message: Text, until: MonotonicTime }
 
 pub type Screen {
   palette: ColorSupport,
+  signature: Signature?,
   is_in_place: Bool,
   pub readonly frame_time: Duration,
   // The number of the frame that last showed, or of the first if none has.
@@ -52,8 +54,13 @@ pub type Screen {
   window: Window? = none,
 }
 
-pub fn Screen.new(palette: ColorSupport, is_in_place: Bool, frame_time: Duration) -> Screen {
-  Screen { palette, is_in_place, frame_time }
+pub fn Screen.new(
+  palette: ColorSupport,
+  is_in_place: Bool,
+  frame_time: Duration,
+  signature: Signature? = none,
+) -> Screen {
+  Screen { palette, signature, is_in_place, frame_time }
 }
 
 const cursor_home = "\u{1b}[H"
@@ -81,7 +88,7 @@ pub fn report_under_frame(size: HoopSize, message: Str) {
 // Draws the frame, or in its place asks for a window that would hold it.
 pub fn Screen.show(edit self, sampler: Sampler) {
   // No frame is drawn in place unless the window has just been measured, and wasn't too small.
-  claim before picture.lines(drawn, _) {
+  claim before picture.lines(drawn, _, _) {
     (columns, rows) = room_needed(drawn.hoop.size)
     not old @is_in_place
       or last Terminal.size(:output) returned :unknown
@@ -97,7 +104,7 @@ pub fn Screen.show(edit self, sampler: Sampler) {
   }
 
   @frame_shown = sampler.frame
-  lines = picture.lines(sampler, @palette)
+  lines = picture.lines(sampler, @palette, @signature)
   caption = @caption(sampler)
   if @is_in_place {
     body = lines.join("{erase_rest_of_line}\n")

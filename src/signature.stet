@@ -5,7 +5,7 @@ import ./sea { Cell, Sea }
 // A name as it's sewn, one character to a column.
 pub type Name = Text where is_sewable(it)
 
-pub const name_rule =
+pub const name_rule: LogLine =
   "1 to 18 characters, each a letter from A to Z, a digit, a space or one of . , ' - &"
 
 fn is_sewable(text: Str) -> Bool {
