@@ -11,6 +11,7 @@ import ./picture { Floss, Mark, ice_style, needle_cell, title_rows }
 import ./pose { surface_row }
 import ./sampler { Sampler }
 import ./sea { Cell }
+import ./signature { Signature }
 import ./stitching { Stitch }
 
 // The side of a stitch's square, in pixels. A cell of the printed frame is half as wide.
@@ -26,9 +27,14 @@ const navy: Paint = vec3(34.0, 56.0, 124.0)
 const inner_wood: Paint = vec3(204.0, 164.0, 106.0)
 const outer_wood: Paint = vec3(224.0, 184.0, 122.0)
 
-pub fn paint(sampler: Sampler) -> Canvas {
+pub fn paint(sampler: Sampler, signature: Signature? = none) -> Canvas {
   var canvas = bare_cloth(sampler.hoop)
-  showing = marks_showing(sampler)
+  var showing = marks_showing(sampler)
+  if signature is some(signed) and sampler.is_finished() {
+    showing.retain((cell, _) => not signed.covers(cell))
+    sew_name(edit canvas, signed)
+  }
+
   for _, mark in showing { sew_mark(edit canvas, mark, showing) }
   for place, stitch in stitching.stitches(sampler) {
     cross(edit canvas, middle_of(sampler.hoop, place), dye_of(sampler, place, stitch))
@@ -182,6 +188,14 @@ fn paint_hoop(edit canvas: Canvas, hoop: Hoop) {
   }
 
   brass_piece(edit canvas, screw + vec2(46.0, 0.0), vec2(10.0, 9.0), is_grooved: true)
+}
+
+fn sew_name(edit canvas: Canvas, signature: Signature) {
+  dye = paint_of(picture.color(picture.starlight))
+  for at, character in signature.name.char_list() {
+    middle = middle_of_cell((signature.column + at, signature.row))
+    lettering.sew_small(edit canvas, character, middle, dye)
+  }
 }
 
 fn sew_title(edit canvas: Canvas, sampler: Sampler) {

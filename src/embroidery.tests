@@ -1,6 +1,8 @@
 import /test/pictures { wrong_picture }
-import /test/pixels { read_png }
+import /test/pixels { Pixels, read_png }
+import ./ice { nearest }
 import ./png
+import ./signature { Name }
 
 fn file_of(sampler: Sampler) -> List<u8> { png.encode(paint(sampler)) }
 
@@ -52,5 +54,50 @@ test "the longest title fits under the smallest hoop, with a gap after each char
     expect not is_inked[..40].has(true) and not is_inked.last_items(40).has(true)
     is_inked.dedup()
     expect is_inked.count(has_ink => has_ink) == text.size
+  }
+}
+
+// Which pixels of a cell are in a light thread, given its middle.
+fn lit(pixels: Pixels, middle: Point) -> List<Bool> {
+  (x, y) = (nearest(middle.x) - 5, nearest(middle.y) - 10)
+  List.filled_by(200, at => pixels.at(x + at % 10, y + at / 10).x > 128.0)
+}
+
+// Reads a row of a picture, by the character that each cell looks most like.
+fn read_back(pixels: Pixels, left: Int, row: Int, length: Int) -> Text {
+  models = " ABCDEFGHIJKLMNOPQRSTUVWXYZ0123456789.,'-&".char_list().map(character => {
+    var canvas = Canvas(30, 40, _ => black)
+    lettering.sew_small(edit canvas, character, vec2(15.0, 20.0), vec3(214.0, 204.0, 160.0))
+    (character, lit(read_png(png.encode(canvas)) else never, vec2(15.0, 20.0)))
+  })
+
+  List
+    .filled_by(length, column => {
+      seen = lit(pixels, middle_of_cell((left + column, row)))
+      (character, _) = models.min_by(((_, model)) => {
+        List.filled_by(200, at => seen[at] != model[at]).count(differs => differs)
+      }) else never
+
+      "{character}"
+    })
+    .join("")
+}
+
+test "a name can be read in the last frame's picture, where it's printed, in the sea or the sky" {
+  set_time_limit(240s)
+  var sampler = Sampler(Hoop { size: 21 }, 1)
+  sampler.skip_to_end()
+
+  // In the sky, the space falls on a star.
+  for (name, row) in [
+    ("ABCDEFGHIJKLMNOPQR", 18),
+    ("STUVWXYZ0123456789", 18),
+    ("O'NEIL-JO,&B 0.", 3),
+  ] {
+    signed = Signature { name: Name(name), column: 12, row }
+    file = png.encode(paint(sampler, signed))
+    frame = picture.lines(sampler, :true_color, signed)
+    expect wrong_picture(21, frame.map(line => line[..]), file) == none
+    expect read_back(read_png(file) else never, 12, row, name.size) == name
   }
 }

@@ -116,16 +116,16 @@ fn main() -> u8 {
     if options.picture is not none { sampler.skip_to_frame(output.frame_shown) }
   }
 
-  if options.picture is some(file) { keep_picture(file.path(), sampler) } else { 0 }
+  if options.picture is some(file) { keep_picture(file.path(), sampler, signed) } else { 0 }
 }
 
-fn keep_picture(path: Path, sampler: Sampler) -> u8 {
+fn keep_picture(path: Path, sampler: Sampler, signed: Signature?) -> u8 {
   // A run whose output is lost doesn't end with 0, so it mustn't leave a picture.
   if Stdout.flush() is :failed(reason) {
     return io.report(101, "iceberg: output was lost: {reason}")
   }
 
-  keepsake.save(path, png.encode(embroidery.paint(sampler))) catch e {
+  keepsake.save(path, png.encode(embroidery.paint(sampler, signed))) catch e {
     screen.report_under_frame(sampler.hoop.size, "iceberg: {e}")
     return 1
   }

@@ -495,3 +495,16 @@ test "a terminal keeps the name in its last frame" with scenarios {
     expect user.process.exit_code() == 0 and user.window() == rows_of(signed_last_frame())
   })
 }
+
+test "a picture has the name only if its frame has" with scenarios {
+  set_time_limit(240s)
+  with_tool(() => {
+    last = run_command("{small} {long_name} --color --picture last.png", input: "e\n").stdout
+    expect last.contains("-MARY-JO & IDA, X.")
+    expect wrong_picture(21, last.lines().last_items(frame_lines), saved("last.png")) == none
+
+    _ = run_command("{small} {long_name} --rest 5 --picture signed.png")
+    _ = run_command("{small} --rest 5 --picture unsigned.png")
+    expect saved("signed.png") == saved("unsigned.png")
+  })
+}

@@ -21,7 +21,7 @@ pub fn wrong_picture(size: Int, frame_in_color: [Str], file: [u8]) -> Text? {
         dye = ink else return "a stitch is printed with no color"
         if is_crossed and has_dye(pixels, x - 5, y, dye) { continue }
         if not is_cross(pixels, x - 10, y, dye) { return "no cross of {dye} is at {(x - 10, y)}" }
-      } else if "·+━~─(s)".contains("{mark}") {
+      } else if "·+━~─(s)".contains("{mark}") or is_in_name(mark) {
         dye = ink else return "a thread is printed with no color"
         if not has_dye(pixels, x, y, dye) { return "no {mark} of {dye} is at {(x, y)}" }
       } else if mark == '/' {
@@ -34,6 +34,8 @@ pub fn wrong_picture(size: Int, frame_in_color: [Str], file: [u8]) -> Text? {
 
   none
 }
+
+fn is_in_name(mark: Char) -> Bool { mark is 'A'..='Z' | '0'..='9' | '.' | ',' | '\'' | '-' | '&' }
 
 // Its column and row. In a picture, it and its thread lie over some cells above and to the right.
 fn find_needle(size: Int, cells: [List<(Char, Rgb?)>]) -> (Int, Int)? {

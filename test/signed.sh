@@ -14,6 +14,10 @@ diff "$signed/1-26-rest-5.txt" out
 "$PROGRAM" --seed 1 --size 26 --chart --name Ida > out
 diff "$signed/1-26-chart.txt" out
 
+# However the last frame is reached, its picture has the name.
+"$PROGRAM" --seed 8 --size 34 --chart --name 'ANN & BO, 2027 ' --picture charted.png > out
+cmp present.png charted.png
+
 for name in "Mary-Ann O'Neil Jr." 'Zoë' '   ' '' "$(printf 'Zo\353')"; do
   code=0
   "$PROGRAM" --seed 1 --size 26 --last --name "$name" --picture refused.png > out 2> error || code=$?
