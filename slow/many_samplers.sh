@@ -10,3 +10,4 @@ pictures=$(mktemp -d)
 trap 'rm -r "$pictures"' EXIT
 cd "$pictures"
 PROGRAM=$project/tmp/main stet run "$project/test/every_frame.stet" -- 10
+PROGRAM=$project/tmp/main stet run "$project/test/many_names.stet" -- 10
