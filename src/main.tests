@@ -297,6 +297,34 @@ test "in a shrunken window q quits, and --last doesn't wait" with scenarios {
   })
 }
 
+// Whether the window has a frame of the small sampler from its top row, and nothing else.
+fn shows_whole_frame(user: Viewer) -> Bool {
+  window = user.window()
+  window.size == frame_lines
+    and window[0].ends_with("No. 1, size 21")
+    and window == user.seen.last()
+}
+
+test "a taller window keeps the lines from before the run, at the prompt and during play"
+    with scenarios {
+  set_time_limit(240s)
+  is_playing = each(false, true)
+  with_tool(() => {
+    for sizes in [[(80, 60), (80, 24), (80, 60)][..], [(50, 15), (80, 60)][..]] {
+      var user = Viewer("--seed 1", 80, 24)
+      if is_playing { user.type_line("") }
+      for (columns, rows) in sizes {
+        user.resize(columns, rows)
+        user.watch(1s)
+        expect shows_whole_frame(user) == (rows >= 24)
+      }
+
+      user.type_line("q")
+      expect user.process.wait_for_exit(1s) == 0 and user.lost_line() == none
+    }
+  })
+}
+
 test "a rest is the last frame that's captioned so for its seam, and rest 6 is the last of all"
     with scenarios {
   set_time_limit(240s)

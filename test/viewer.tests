@@ -5,7 +5,11 @@ import server/scenarios { HostProcess, start_command }
 pub const prompt = "Enter: play  r: roll  N: N frames  e: end  q: quit"
 pub const complaint = "That isn't one of the commands."
 
-const cursor_home = "\u{1b}[H"
+// What follows the caption of a frame that's drawn in place.
+const end_of_frame = "\u{1b}[J\r\n"
+
+// As many lines as tmux keeps.
+const scrollback_lines = 2000
 
 // Lines of text, without the spaces at their ends.
 pub type Rows = List<Text>
@@ -23,26 +27,52 @@ pub type Viewer {
   pub readonly seen: List<Rows> = [],
   pane: tui.Pane,
   bytes_read: Size = 0,
+  // The lines that the shell and its other commands have printed.
+  other_lines: List<Text> = [],
 }
 
+// The program starts just after `seq 100`.
 pub fn Viewer.new(arguments: Str, columns: Int, rows: Int, piped_input: [u8]? = none) -> Viewer {
   process = start_command(arguments, piped_input: piped_input, has_terminal: true)
   process.resize(columns, rows)
-  var viewer = Viewer { process, pane: tui.Pane.new(columns, rows, 100) }
+  var viewer = Viewer { process, pane: tui.Pane.new(columns, rows, scrollback_lines) }
+  viewer.print_other(List.filled_by(100, at => "{at + 1}"))
   viewer.watch(1ms)
   viewer
 }
 
 pub fn Viewer.window(self) -> Rows { rows_of(@pane.frame(0).text()) }
 
+pub fn Viewer.print_other(edit self, lines: [Text]) {
+  for line in lines { _ = @pane.push("{line}\r\n") }
+  @other_lines.extend(lines)
+}
+
+// The first of the other lines that's no longer in its turn, in the scrollback or the window.
+pub fn Viewer.lost_line(self) -> Text? {
+  var text = "", found = 0
+  for number in @pane.lines_scrolled - @pane.scrollback_size()..@pane.lines_scrolled + @pane.rows {
+    for run in @pane.row(number) { text.add(run.text) }
+  }
+
+  for line in rows_of(text) {
+    if @other_lines.get(found) == line { found += 1 }
+  }
+
+  @other_lines.get(found)
+}
+
 // Lets some time pass, unless the program exits first.
 pub fn Viewer.watch(edit self, time: Duration) {
   _ = @process.wait_for_exit(time)
   output = @process.terminal_output()
-  for at, drawing in output[@bytes_read..].split_text(cursor_home).list() {
-    if at > 0 { _ = @pane.push(cursor_home) }
+  drawings = output[@bytes_read..].split_text(end_of_frame).list()
+  for at, drawing in drawings {
     _ = @pane.push(drawing)
-    if at > 0 and drawing.contains("Iceberg Sampler") { @seen.push(@window()) }
+    if at < drawings.size - 1 {
+      _ = @pane.push(end_of_frame)
+      @seen.push(@window())
+    }
   }
 
   @bytes_read = output.size
