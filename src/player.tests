@@ -5,6 +5,7 @@ import server/scenarios
 import /test/viewer { Rows, Viewer, captioned, complaint, film, prompt, rows_of }
 import ./hoop { Hoop }
 import ./picture
+import ./screen
 
 // The frames are slow, so that a viewer can act, and see what comes of it, between two of them.
 const frame_time = 2s
@@ -153,6 +154,7 @@ fn act(edit user: Viewer, edit model: Model, action: Action) {
 }
 
 fn play_slowly(take sampler: Sampler, is_in_place: Bool) -> u8 {
+  if is_in_place and screen.measure() is some((_, rows)) { screen.make_room(rows) }
   _ = run(sampler, Screen(:plain, is_in_place, frame_time)) catch _ { return 1 }
   0
 }
@@ -182,6 +184,46 @@ test "whatever a viewer does, they see the right frames and nothing else" with s
     for _ in 0..30 {
       check_viewing(sampler, List.filled_by(20, _ => any_action(edit rng)))
     }
+  }
+}
+
+// Any size at all, though most have room.
+fn any_size(edit rng: random.Rng) -> WindowSize {
+  if rng.chance(0.6) { return (54 + rng.below(70), 24 + rng.below(50)) }
+  (1 + rng.below(100), 1 + rng.below(40))
+}
+
+// Does one thing to the terminal, at any moment, and lets the program draw or not.
+fn disturb(edit user: Viewer, edit rng: random.Rng) {
+  (columns, rows) = any_size(edit rng)
+  match rng.below(3) {
+    0 => user.resize(columns, rows)
+    1 => user.resize_untold(columns, rows)
+    else => user.type_line((rng.choice([Line.enter, :play, :three, :ramble]) else never).text)
+  }
+
+  user.watch(rng.choice([0s, 1ms, 200ms, 3s]) else never)
+}
+
+test "whatever is done to the terminal, it keeps its other lines, and the frame comes back whole"
+    with scenarios {
+  set_time_limit(240s)
+  var rng = random.new(1)
+  sampler = Sampler(Hoop { size: 21 }, 1)
+  for _ in 0..100 {
+    with_player(sampler, is_in_place: true, () => {
+      var user = Viewer("", 54 + rng.below(40), 24 + rng.below(20))
+      for _ in 0..12 {
+        disturb(edit user, edit rng)
+        expect user.lost_line() == none
+      }
+
+      user.resize(130, 80)
+      user.watch(1s)
+      expect user.window().size == 23 and user.window()[0].ends_with("No. 1, size 21")
+      user.type_line("q")
+      expect user.process.wait_for_exit(1s) == 0 and user.lost_line() == none
+    })
   }
 }
 

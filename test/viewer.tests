@@ -90,6 +90,9 @@ pub fn Viewer.resize(edit self, columns: Int, rows: Int) {
   @process.resize(columns, rows)
 }
 
+// The window changes, but the program isn't told. tmux may hold a new size back for a while.
+pub fn Viewer.resize_untold(edit self, columns: Int, rows: Int) { @pane.resize(columns, rows) }
+
 // The pictures in some frames, with each counted once however long it stayed.
 pub fn film(frames: [Rows]) -> List<Rows> {
   var pictures = frames.map(frame => picture_of(frame))
