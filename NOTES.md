@@ -27,6 +27,7 @@ None.
 14. The same frame always gives a picture with the same bytes.
 15. The whole of a name can be read in the last frame, and in its picture.
 16. A signed sampler has the same berg as an unsigned one, in every frame.
+17. Resizing never erases a line that the run didn't print. It stays in the window or the scrollback.
 
 ## Other rules
 - A lean of up to 23 degrees counts as the same rest, and leaves no new seam.
@@ -45,6 +46,8 @@ None.
 - A terminal that starts too small for the hoop is refused with exit code 2, except with `--last`,
   `--rest` or `--chart`. One that doesn't give its size, or can't be drawn on, gets the frames one
   after another.
+- A frame that's drawn in place starts in the window's top row. What was above it is scrolled away,
+  with one empty line after it, and so is whatever a larger window brings back.
 - While the window is too small, `q` quits and leaves the request for room. Of other commands, the
   latest is carried out once there's room, from the frame that last showed. A mistake is reported
   under the request.

@@ -109,7 +109,6 @@ fn main() -> u8 {
       output.show(sampler)
     }
   } else {
-    if is_in_place and window is some((_, rows)) { screen.make_room(rows) }
     output = player.run(sampler, output) catch e { return io.report(1, "iceberg: {e}") }
 
     // The player may have gone on to a frame that there was never room for.

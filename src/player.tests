@@ -5,7 +5,6 @@ import server/scenarios
 import /test/viewer { Rows, Viewer, captioned, complaint, film, prompt, rows_of }
 import ./hoop { Hoop }
 import ./picture
-import ./screen
 
 // The frames are slow, so that a viewer can act, and see what comes of it, between two of them.
 const frame_time = 2s
@@ -154,7 +153,6 @@ fn act(edit user: Viewer, edit model: Model, action: Action) {
 }
 
 fn play_slowly(take sampler: Sampler, is_in_place: Bool) -> u8 {
-  if is_in_place and screen.measure() is some((_, rows)) { screen.make_room(rows) }
   _ = run(sampler, Screen(:plain, is_in_place, frame_time)) catch _ { return 1 }
   0
 }

@@ -52,6 +52,11 @@ pub type Screen {
   choices: Text? = none,
   // The window as it was when it was last drawn on in place.
   window: Window? = none,
+  // At least this many rows above the cursor are this run's to draw over. If it's none, even the
+  // cursor's row may be someone else's.
+  own_rows: Int? = none,
+  // Whether the window may show something above those rows.
+  is_displaced: Bool = true,
 }
 
 pub fn Screen.new(
@@ -63,16 +68,31 @@ pub fn Screen.new(
   Screen { palette, signature, is_in_place, frame_time }
 }
 
-const cursor_home = "\u{1b}[H"
 const erase_rest_of_line = "\u{1b}[K"
 const erase_rest_of_screen = "\u{1b}[J"
 
-// This erases from the second cell on, since tmux keeps a screen that's erased whole as scrollback.
-const erase_screen = "{cursor_home} {erase_rest_of_screen}{cursor_home}"
+// This erases the rest from the second cell on, since tmux keeps a screen that's erased whole as
+// scrollback.
+const erase_from_row = "{erase_rest_of_line} {erase_rest_of_screen}\r"
 
-// Scrolls what's on a terminal out of the way, so that the frames don't overwrite it.
-pub fn make_room(rows: Int) {
-  for _ in 1..rows { Console.print("") }
+fn cursor_up(rows: Int) -> Text {
+  if rows == 0 { "" } else { "\u{1b}[{rows}A" }
+}
+
+// Scrolls away just the rows that are above the cursor.
+fn scroll_to_top(height: Int) -> Text { "\n".repeat(height - 1) + cursor_up(height - 1) }
+
+// Writes over the last drawing. That's found from the cursor and not from the window's top, where a
+// terminal that has grown shows lines from its scrollback, perhaps before it tells its new size.
+fn Screen.draw_over(edit self, drawing: Str) {
+  var way = if @own_rows is some(rows) { "\r{cursor_up(rows)}" } else { "\n" }
+  if @is_displaced and @window is some((_, height)) { way.add(scroll_to_top(height)) }
+  Stdout.write(way + drawing)
+  _ = Stdout.flush()
+  @own_rows = drawing.count("\n")
+
+  // With commands from elsewhere, nothing tells of a line that the terminal has echoed.
+  @is_displaced = not Terminal.is_terminal(:input)
 }
 
 // Reports a failure as the program ends. In a window that only just holds the frame, a line break
@@ -97,7 +117,10 @@ pub fn Screen.show(edit self, sampler: Sampler) {
         and height >= rows
   }
 
-  if @is_in_place { @window = measure() }
+  if @is_in_place {
+    if replace(edit @window, measure()) != @window { @is_displaced = true }
+  }
+
   if @window is some(window) and not @has_room(sampler) {
     @ask_for_room(window, sampler.hoop.size)
     return
@@ -107,8 +130,10 @@ pub fn Screen.show(edit self, sampler: Sampler) {
   lines = picture.lines(sampler, @palette, @signature)
   caption = @caption(sampler)
   if @is_in_place {
-    body = lines.join("{erase_rest_of_line}\n")
-    Console.print("{cursor_home}{body}{erase_rest_of_line}\n{caption}{erase_rest_of_screen}")
+    // Each row is erased from its start, or a terminal that once wrapped it might join it to the
+    // next, and leave fewer rows than were counted.
+    rows = (lines + [caption]).map(line => "{erase_rest_of_line}{line}")
+    @draw_over("{rows.join("\n")}{erase_rest_of_screen}\n")
   } else {
     Console.print("{lines.join("\n")}\n{caption}")
   }
@@ -119,7 +144,7 @@ pub fn Screen.has_room(self, sampler: Sampler) -> Bool {
   not is_too_small(@window, sampler.hoop.size)
 }
 
-fn Screen.ask_for_room(self, window: Window, size: HoopSize) {
+fn Screen.ask_for_room(edit self, window: Window, size: HoopSize) {
   (columns, rows) = room_needed(size)
   var lines: List<Text> = ["Enlarge the window to {columns} columns and {rows} rows."]
   if @complaint is some(complaint) { lines.push(complaint.message) }
@@ -127,8 +152,10 @@ fn Screen.ask_for_room(self, window: Window, size: HoopSize) {
   // With no row to spare, a last line break would scroll the request away.
   (width, height) = window
   if lines.sum(line => line.size.ceil_div(width)) < height { lines.push("") }
-  Stdout.write(erase_screen + lines.join("\n"))
-  _ = Stdout.flush()
+  @draw_over(erase_from_row + lines.join("\n"))
+
+  // It may have wrapped onto more rows than were counted.
+  @is_displaced = true
 }
 
 // The last frame is there to be kept, so it always has its own caption.
@@ -167,11 +194,14 @@ pub fn Screen.refresh(edit self, sampler: Sampler, was_resized: Bool) {
   if not @is_in_place { return }
   has_expired = @complaint is some(complaint) and complaint.until <= Clock.monotonic()
   if has_expired { @complaint = none }
+  if was_resized { @is_displaced = true }
   if has_expired or was_resized or measure() != @window { @show(sampler) }
 }
 
-// The terminal has echoed a line, and scrolled the frame if it only just fits.
+// The terminal has echoed a line on one row or more, and scrolled the frame if it only just fits.
 pub fn Screen.wipe_typing(edit self, sampler: Sampler) {
   @complaint = none
+  @own_rows = @own_rows.map(rows => rows + 1)
+  @is_displaced = true
   if @is_in_place { @show(sampler) }
 }

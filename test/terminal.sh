@@ -81,3 +81,59 @@ soon shows_just report
 soon test -s taken.code
 test "$(cat taken.code)" -eq 1
 test "$(cat berg.png)" = mine
+
+# The rest are typed into a shell, in a window of 80 by 24 that `seq 100` has filled.
+has_title() { window | head -n 1 | grep -q 'Iceberg Sampler.*No. 1, size 21'; }
+is_whole() { has_title && test "$(window | wc -l)" -eq 23; }
+numbers() { term capture-pane -p -J -S - -t "$session" | sed 's/ *$//' | grep -x '[0-9][0-9]*'; }
+
+start_in_shell() {
+  session=$1
+  term new-session -d -s "$session" -x 80 -y 24 -c "$PWD" \
+    "unset NO_COLOR; PROGRAM='$PROGRAM' PS1='ready> ' TERM=xterm-256color sh -i"
+  soon shows 'ready>'
+  press "seq 100; \"\$PROGRAM\" --seed 1 ${2-}" Enter
+  soon shows 'Enter: play'
+}
+
+# Plays slowly enough that a test can't reach the end.
+start_to() {
+  start_in_shell "$1-to-$2" '--speed 4'
+  if [ "$2" = play ]; then
+    press Enter
+    soon shows 'It rests'
+  fi
+}
+
+quits_keeping() {
+  press q Enter
+  soon shows 'ready>'
+  numbers | diff "$1" -
+}
+
+seq 100 > hundred
+for state in wait play; do
+  start_to taller $state
+  for rows in 60 24 60; do
+    resize 80 $rows
+    sleep 0.5
+    soon is_whole
+  done
+  quits_keeping hundred
+
+  start_to cramped $state
+  resize 50 15
+  soon shows 'Enlarge the window'
+  resize 80 60
+  soon is_whole
+  quits_keeping hundred
+done
+
+# As a window is dragged, tmux tells only four sizes a second, so frames are drawn between them.
+start_to dragged play
+for rows in $(seq 26 2 70) 24 70 24 70; do
+  resize 80 "$rows"
+  sleep 0.05
+done
+soon is_whole
+quits_keeping hundred
