@@ -325,6 +325,23 @@ test "a taller window keeps the lines from before the run, at the prompt and dur
   })
 }
 
+test "after Ctrl-Z and fg the frame is whole again, and the lines between them are kept"
+    with scenarios {
+  set_time_limit(240s)
+  is_playing = each(false, true)
+  with_tool(() => {
+    var user = Viewer("--seed 1", 80, 24)
+    if is_playing { user.type_line("") }
+    user.watch(1s)
+    user.suspend(["201", "202", "203", "204", "205"])
+    user.resume()
+    user.watch(1s)
+    expect shows_whole_frame(user) and (user.window().last() == prompt) == not is_playing
+    user.type_line("q")
+    expect user.process.wait_for_exit(1s) == 0 and user.lost_line() == none
+  })
+}
+
 test "a rest is the last frame that's captioned so for its seam, and rest 6 is the last of all"
     with scenarios {
   set_time_limit(240s)

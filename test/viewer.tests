@@ -90,6 +90,19 @@ pub fn Viewer.resize(edit self, columns: Int, rows: Int) {
   @process.resize(columns, rows)
 }
 
+// Presses Ctrl-Z, and runs a command that prints some lines.
+pub fn Viewer.suspend(edit self, lines: [Text]) {
+  @process.signal(:stop)
+  @watch(1s)
+  _ = @pane.push("^Z\r\n")
+  @print_other(lines)
+}
+
+pub fn Viewer.resume(edit self) {
+  @print_other(["$ fg"])
+  @process.signal(:cont)
+}
+
 // The window changes, but the program isn't told. tmux may hold a new size back for a while.
 pub fn Viewer.resize_untold(edit self, columns: Int, rows: Int) { @pane.resize(columns, rows) }
 
