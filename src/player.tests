@@ -41,14 +41,15 @@ const roomy: List<WindowSize> = [(54, 24), (80, 30)]
 const cramped: List<WindowSize> = [(53, 24), (54, 23), (20, 8), (45, 1)]
 
 // Several sizes come one after another, too quickly for the program to see any but the last.
-type Action = type_line(Line) | watch(frames: Int) | resize(List<WindowSize>)
+type Action = type_line(Line) | watch(frames: Int) | resize(List<WindowSize>) | suspend
 
 fn any_action(edit rng: random.Rng) -> Action {
-  match rng.below(12) {
+  match rng.below(13) {
     0 | 1 => :watch(rng.choice([1, 4, 70]) else never)
     2 | 3 => :resize([rng.choice(cramped) else never])
     4 => :resize([rng.choice(roomy) else never])
     5 => :resize([rng.choice(cramped) else never, roomy[0]])
+    6 => :suspend
     else => :type_line(rng.choice(Line.all) else never)
   }
 }
@@ -139,6 +140,10 @@ fn act(edit user: Viewer, edit model: Model, action: Action) {
       user.resize(size.0, size.1)
       model.size = size
     }
+    :suspend => {
+      user.suspend(["some work"])
+      user.resume()
+    }
     :watch(_) => {}
   }
 
@@ -194,9 +199,14 @@ fn any_size(edit rng: random.Rng) -> WindowSize {
 // Does one thing to the terminal, at any moment, and lets the program draw or not.
 fn disturb(edit user: Viewer, edit rng: random.Rng) {
   (columns, rows) = any_size(edit rng)
-  match rng.below(3) {
+  match rng.below(4) {
     0 => user.resize(columns, rows)
     1 => user.resize_untold(columns, rows)
+    2 => {
+      user.suspend(List.filled_by(rng.below(30), at => "work {at} ".repeat(rng.below(20)) + "done"))
+      if rng.chance(0.5) { user.resize(columns, rows) }
+      user.resume()
+    }
     else => user.type_line((rng.choice([Line.enter, :play, :three, :ramble]) else never).text)
   }
 

@@ -93,7 +93,7 @@ pub fn Viewer.resize(edit self, columns: Int, rows: Int) {
 // Presses Ctrl-Z, and runs a command that prints some lines.
 pub fn Viewer.suspend(edit self, lines: [Text]) {
   @process.signal(:stop)
-  @watch(1s)
+  @watch(1ms)
   _ = @pane.push("^Z\r\n")
   @print_other(lines)
 }
