@@ -16,8 +16,8 @@ None.
 6. A seam that has been sewn shows at least three stitches in every later frame.
 7. Every freed thread joins the waves, and shows there in the last frame.
 8. Every sampler ends after five rolls and six seams, inside its hoop, and its last frame stays.
-9. Pausing, resizing and mistyping never change the sampler: it has the same frames in the same
-   order, and the same last frame.
+9. Pausing, resizing, suspending and mistyping never change the sampler: it has the same frames in
+   the same order, and the same last frame.
 10. No frame is drawn in place into a window known to be too small for it.
 11. The number and size in a title stitch that sampler again, and no change to the program may give
     a pair a different sampler.
@@ -27,7 +27,10 @@ None.
 14. The same frame always gives a picture with the same bytes.
 15. The whole of a name can be read in the last frame, and in its picture.
 16. A signed sampler has the same berg as an unsigned one, in every frame.
-17. Resizing never erases a line that the run didn't print. It stays in the window or the scrollback.
+17. Resizing or suspending never erases a line that the run didn't print. It stays in the window or
+    the scrollback.
+18. Within a second of `fg`, the frame is whole again, with its prompt if it had one, or the request
+    for room shows.
 
 ## Other rules
 - A lean of up to 23 degrees counts as the same rest, and leaves no new seam.
@@ -48,6 +51,8 @@ None.
   after another.
 - A frame that's drawn in place starts in the window's top row. What was above it is scrolled away,
   with one empty line after it, and so is whatever a larger window brings back.
+- After `fg`, a terminal that gets the frames one after another gets the latest again, and its
+  prompt. A file or a pipe doesn't.
 - While the window is too small, `q` quits and leaves the request for room. Of other commands, the
   latest is carried out once there's room, from the frame that last showed. A mistake is reported
   under the request.

@@ -109,10 +109,10 @@ fn main() -> u8 {
       output.show(sampler)
     }
   } else {
-    output = player.run(sampler, output) catch e { return io.report(1, "iceberg: {e}") }
+    frame_shown = player.run(sampler, output) catch e { return io.report(1, "iceberg: {e}") }
 
     // The player may have gone on to a frame that there was never room for.
-    if options.picture is not none { sampler.skip_to_frame(output.frame_shown) }
+    if options.picture is not none { sampler.skip_to_frame(frame_shown) }
   }
 
   if options.picture is some(file) { keep_picture(file.path(), sampler, signed) } else { 0 }

@@ -328,6 +328,9 @@ test "a taller window keeps the lines from before the run, at the prompt and dur
 test "after Ctrl-Z and fg the frame is whole again, and the lines between them are kept"
     with scenarios {
   set_time_limit(240s)
+
+  // Otherwise the stop can come between the last look at the signals and the write that follows.
+  sim.set_max_delay(0ms)
   is_playing = each(false, true)
   with_tool(() => {
     var user = Viewer("--seed 1", 80, 24)

@@ -1,6 +1,6 @@
 // Plays a sampler as the viewer asks, by one command on each line of standard input.
 import io
-import sockets { SignalQueue }
+import sockets
 import tasks
 import ./sampler { Sampler }
 import ./screen { Screen }
@@ -49,19 +49,28 @@ type Player {
 }
 
 // Shows the first frame, and then obeys commands until the last frame or a quit. When the input
-// ends, the rest of the sampler plays by itself. Returns the screen as it was left.
-pub fn run(take sampler: Sampler, take screen: Screen) -> Screen {
+// ends, the rest of the sampler plays by itself. Returns the number of the frame that last showed.
+pub fn run(take sampler: Sampler, take output: Screen) -> Int {
   is_live = Terminal.is_terminal(:input) and Terminal.is_terminal(:output)
   goal = pause_at(sampler)
-  var player = Player { sampler, screen, input: io.stdin(), is_live, goal }
-  sockets.receive_signals([:winch], resizes => player.play(resizes))
-  player.screen
+  sockets.receive_signals(screen.disturbances, signals => {
+    var player = Player {
+      sampler,
+      screen: output.hearing(signals),
+      input: io.stdin(),
+      is_live,
+      goal,
+    }
+
+    player.play()
+    player.screen.frame_shown
+  })
 }
 
-fn Player.play(edit self, resizes: SignalQueue) {
+fn Player.play(edit self) {
   @show_frame()
   while @goal != :quit {
-    @screen.refresh(@sampler, was_resized: resizes.next(wait: 0s) is not none)
+    @screen.refresh(@sampler)
     if @goal == :ask or not @screen.has_room(@sampler) {
       @wait(longest_wait)
       @time_to_next_frame = @screen.frame_time

@@ -1,6 +1,7 @@
 // Viewers do things at random, and what they see is compared with a plain model of the rules.
 import random
 import sim
+import unix
 import server/scenarios
 import /test/viewer { Rows, Viewer, captioned, complaint, film, prompt, rows_of }
 import ./hoop { Hoop }
@@ -306,6 +307,44 @@ test "a terminal that can't be drawn on hears q during play, and a pipe takes it
       process.type_text("q\r")
       expect process.wait_for_exit(1m) == 0
       expect rows_of(process.stdout()).last_items(23) == all[if has_piped_output { 11 } else { 2 }]
+    }
+  })
+}
+
+test "a frame that was being made at Ctrl-Z isn't drawn over what came after" with scenarios {
+  set_time_limit(120s)
+  near_the_end(is_in_place: true, all => {
+    var user = Viewer("", 54, 24)
+    user.type_line("")
+    user.watch(1950ms)
+    user.suspend(["some work"])
+    user.watch(1s)
+
+    // The player's own look at the signals finds none, as if it had come before the stop.
+    Signals.received.answer_next(:quiet)
+    user.resume()
+    user.watch(1s)
+    expect user.window() == all[1] and user.lost_line() == none
+  })
+}
+
+test "after fg, a terminal that can't be drawn on gets the frame and the prompt again, and a pipe doesn't"
+    with scenarios {
+  set_time_limit(120s)
+  near_the_end(is_in_place: false, all => {
+    for has_piped_output in [false, true] {
+      process = scenarios.start_command("", has_piped_output: has_piped_output, has_terminal: true)
+      for signal in [unix.SignalKind.winch, :stop, :cont] {
+        expect process.wait_for_exit(1s) is none
+        process.signal(signal)
+      }
+
+      expect process.wait_for_exit(1s) is none
+      if has_piped_output {
+        expect rows_of(process.stdout()) == all[0]
+      } else {
+        expect rows_of(process.terminal_output()) == all[0] + [prompt] + all[0] + [prompt]
+      }
     }
   })
 }

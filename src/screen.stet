@@ -2,6 +2,8 @@
 // anything else gets them one after another.
 import colors { ColorSupport }
 import io
+import sockets { SignalQueue }
+import unix { SignalKind }
 import ./hoop { HoopSize }
 import ./picture
 import ./sampler { Sampler }
@@ -57,6 +59,7 @@ pub type Screen {
   own_rows: Int? = none,
   // Whether the window may show something above those rows.
   is_displaced: Bool = true,
+  signals: read SignalQueue? = none,
 }
 
 pub fn Screen.new(
@@ -66,6 +69,24 @@ pub fn Screen.new(
   signature: Signature? = none,
 ) -> Screen {
   Screen { palette, signature, is_in_place, frame_time }
+}
+
+// The signals for a resize, and for the end of a stop by Ctrl-Z.
+pub const disturbances: List<SignalKind> = [:winch, :cont]
+
+// The same screen, which hears of its disturbances from a queue.
+pub fn Screen.hearing(take self, signals: SignalQueue) -> Screen { Screen { ..self, signals } }
+
+// Takes note of the disturbances since the last call, and returns them.
+fn Screen.hear(edit self) -> List<SignalKind> {
+  queue = @signals else return []
+  var heard = List<SignalKind>()
+  while queue.next(wait: 0s) is some(signal) { heard.push(signal) }
+  if not heard.is_empty() { @is_displaced = true }
+
+  // The shell has had the terminal.
+  if heard.has(:cont) { @own_rows = none }
+  heard
 }
 
 const erase_rest_of_line = "\u{1b}[K"
@@ -85,6 +106,8 @@ fn scroll_to_top(height: Int) -> Text { "\n".repeat(height - 1) + cursor_up(heig
 // Writes over the last drawing. That's found from the cursor and not from the window's top, where a
 // terminal that has grown shows lines from its scrollback, perhaps before it tells its new size.
 fn Screen.draw_over(edit self, drawing: Str) {
+  // Ctrl-Z may have come while the drawing was being made.
+  _ = @hear()
   var way = if @own_rows is some(rows) { "\r{cursor_up(rows)}" } else { "\n" }
   if @is_displaced and @window is some((_, height)) { way.add(scroll_to_top(height)) }
   Stdout.write(way + drawing)
@@ -161,13 +184,14 @@ fn Screen.ask_for_room(edit self, window: Window, size: HoopSize) {
 // The last frame is there to be kept, so it always has its own caption.
 fn Screen.caption(self, sampler: Sampler) -> Text {
   own = picture.caption(sampler.mood())
-  if sampler.is_finished() { own } else { @complaint?.message else @choices else own }
+  if sampler.is_finished() or not @is_in_place { return own }
+  @complaint?.message else @choices else own
 }
 
 // Asks for a command, if anyone is there to type one. It stays out of a file or a pipe.
 pub fn Screen.prompt(edit self, sampler: Sampler, choices: Str) {
+  @choices = choices
   if @is_in_place {
-    @choices = choices
     @show(sampler)
   } else if Terminal.is_terminal(:input) {
     io.print_error(choices)
@@ -188,14 +212,18 @@ pub fn Screen.complain(edit self, sampler: Sampler, message: Str) {
 
 pub fn Screen.is_complaining(self) -> Bool { @complaint is not none }
 
-// Draws again if the window has changed, or a complaint has had its time. `was_resized` catches a
-// window that has shrunk and grown back, and measuring catches one that changed during Ctrl-Z.
-pub fn Screen.refresh(edit self, sampler: Sampler, was_resized: Bool) {
-  if not @is_in_place { return }
-  has_expired = @complaint is some(complaint) and complaint.until <= Clock.monotonic()
-  if has_expired { @complaint = none }
-  if was_resized { @is_displaced = true }
-  if has_expired or was_resized or measure() != @window { @show(sampler) }
+// Draws again if the terminal has been disturbed, or a complaint has had its time. The signal
+// catches a window that has shrunk and grown back, and measuring catches one that sent none.
+pub fn Screen.refresh(edit self, sampler: Sampler) {
+  heard = @hear()
+  if @is_in_place {
+    has_expired = @complaint is some(complaint) and complaint.until <= Clock.monotonic()
+    if has_expired { @complaint = none }
+    if has_expired or not heard.is_empty() or measure() != @window { @show(sampler) }
+  } else if heard.has(:cont) and Terminal.is_terminal(:output) {
+    @show(sampler)
+    if @choices is some(choices) { @prompt(sampler, choices) }
+  }
 }
 
 // The terminal has echoed a line on one row or more, and scrolled the frame if it only just fits.

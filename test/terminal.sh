@@ -127,6 +127,17 @@ for state in wait play; do
   resize 80 60
   soon is_whole
   quits_keeping hundred
+
+  start_to suspended $state
+  press C-z
+  soon shows 'ready>'
+  press 'seq 201 205' Enter
+  soon shows 205
+  press fg Enter
+  soon is_whole
+  if [ $state = wait ]; then shows 'Enter: play'; fi
+  seq 201 205 | cat hundred - > all
+  quits_keeping all
 done
 
 # As a window is dragged, tmux tells only four sizes a second, so frames are drawn between them.

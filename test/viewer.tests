@@ -8,8 +8,8 @@ pub const complaint = "That isn't one of the commands."
 // What follows the caption of a frame that's drawn in place.
 const end_of_frame = "\u{1b}[J\r\n"
 
-// As many lines as tmux keeps.
-const scrollback_lines = 2000
+// Enough for all the lines, even in a window that wraps them at every column.
+const scrollback_lines = 100_000
 
 // Lines of text, without the spaces at their ends.
 pub type Rows = List<Text>
