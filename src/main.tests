@@ -153,6 +153,11 @@ test "no hole opens in the berg as it turns" with scenarios {
   with_tool(() => expect fault_in(1, 34) == none)
 }
 
+test "no stitch melts that's open only to the sky" with scenarios {
+  set_time_limit(240s)
+  with_tool(() => expect fault_in(17, 21) == none)
+}
+
 // Four of this one's 37 threads once ended up behind the berg.
 test "the last frame shows every freed thread, in its seam's color" with scenarios {
   set_time_limit(240s)

@@ -18,6 +18,9 @@ const ragged_seam = (50, 1012870687)
 // This one's last seam was once sewn over 8 of another's 14 stitches.
 const covered_seam = (34, 48)
 
+// Each of these once melted a stitch that the water didn't touch.
+const dry_stitches: List<(Int, Int)> = [(21, 17), (21, 72), (26, 7), (34, 8)]
+
 fn report(size: Int, seed: Int) -> Text? {
   program = Env.get("PROGRAM") else panic("stet test --scripts names the program")
   output = exec.output("{program} --seed {seed} --size {size}", timeout: 120s)
@@ -45,7 +48,7 @@ fn wrong_rest(program: Path, size: Int, seed: Int, output: Str) -> Text? {
 
 fn main() -> u8 {
   times = if Env.args() is [word] { word.to_int() else panic("not a number") } else { 1 }
-  var rng = random.new(1), samplers: List<(Int, Int)> = [ragged_seam, covered_seam]
+  var rng = random.new(1), samplers: List<(Int, Int)> = [ragged_seam, covered_seam] + dry_stitches
   for (size, count) in draws {
     for _ in 0..count * times { samplers.push_unique((size, rng.below(1 << 32))) }
   }

@@ -22,8 +22,8 @@ pub fn melted(before: Frame, after: Frame) -> Square? {
   none
 }
 
-// The count of stitches only changes when one goes from the underwater edge of a berg that isn't
-// turning, and at least half of them are left.
+// The count of stitches only changes when the berg isn't turning, and one goes that was underwater
+// and touched the water. At least half of them are left.
 pub fn wrong_melt(all: [Frame]) -> Text? {
   for number in 1..all.size {
     before = all[number - 1]
@@ -33,15 +33,18 @@ pub fn wrong_melt(all: [Frame]) -> Text? {
       melted(before, after) else return "frame {number} isn't the one before it less a stitch"
 
     if y < before.surface { return "a stitch melts in the air in frame {number}" }
-    if is_inside(before, x, y) { return "a stitch melts inside the berg in frame {number}" }
+    if not touches_water(before, x, y) { return "a dry stitch melts in frame {number}" }
     if after.ice.size < all[0].ice.size / 2 { return "over half has melted in frame {number}" }
   }
 
   none
 }
 
-fn is_inside(frame: Frame, x: Int, y: Int) -> Bool {
-  [-1, 0, 1].all(across => [-1, 0, 1].all(down => frame.ice.has((x + across, y + down))))
+// Water is any square that isn't ice, in the running stitch's row or below it.
+fn touches_water(frame: Frame, x: Int, y: Int) -> Bool {
+  [y - 1, y, y + 1].any(row => {
+    row >= frame.surface and [x - 1, x, x + 1].any(column => not frame.ice.has((column, row)))
+  })
 }
 
 // The berg is known to be at rest while it's sewn, just before a stitch melts, and at the end.

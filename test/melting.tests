@@ -8,12 +8,18 @@ test fault_after {
   [".x.", "xxx", "xxx", ".xx"]     => none
   ["..x.", ".xxx", ".xxx", "..xx"] => none
   ["...", "xxx", "xxx", "xxx"]     => "a stitch melts in the air in frame 1"
-  [".x.", "xxx", "x.x", "xxx"]     => "a stitch melts inside the berg in frame 1"
+  [".x.", "xxx", "x.x", "xxx"]     => "a dry stitch melts in frame 1"
   [".x.", "xxx", "xxx", ".x."]     => "frame 1 isn't the one before it less a stitch"
   ["xx.", "xxx", "xxx", "xxx"]     => "frame 1 isn't the one before it less a stitch"
   ["x..", "xxx", "xxx", ".xx"]     => "frame 1 isn't the one before it less a stitch"
   [".x.", "xx0", "xxx", ".xx"]     => "frame 1 isn't the one before it less a stitch"
 }
+
+// The first is open only to the sky, and the second meets the water at a corner.
+expect wrong_melt([sketch(["", "xxx", "xxx"]), sketch(["", "x.x", "xxx"])])
+  == "a dry stitch melts in frame 1"
+
+expect wrong_melt([sketch(["", "xxx", "xx."]), sketch(["", "x.x", "xx."])]) == none
 
 expect wrong_melt(["xxxx", "xxx", "xx", "x"].map(row => sketch(["", row])))
   == "over half has melted in frame 3"
