@@ -142,6 +142,18 @@ fn is_within_reach(ice: Ice, pose: Pose, stitch: Spot) -> Bool {
   ice.is_loose(stitch) and pose.on_cloth(stitch).y <= surface_row
 }
 
+// Whether a stitch is drawn with water at a side or a corner. Water is any square that isn't ice,
+// in the surface's row or below it.
+pub spec fn touches_water(berg: Berg, stitch: Spot) -> Bool {
+  square = berg.pose().on_cloth(stitch)
+  any water: Spot {
+    (water.x - square.x).abs() <= 1
+      and (water.y - square.y).abs() <= 1
+      and water.y < 0
+      and not berg.squares().has(water)
+  }
+}
+
 // Melts one stitch of a resting berg's underside.
 pub fn Berg.unpick(edit self, stitch: Spot) {
   require @is_at_rest, is_within_reach(@ice, @pose(), stitch)

@@ -1,6 +1,6 @@
 // Plays a plan frame by frame: the berg rests and is sewn, melts, rolls, and rests again.
 import random
-import ./berg { Berg }
+import ./berg { Berg, touches_water }
 import ./hoop { Hoop }
 import ./ice { Spot, is_on_edge }
 import ./plan { Plan }
@@ -80,6 +80,11 @@ pub fn Sampler.advance(edit self) {
   claim every stitch in (old @berg).ice.stitches {
     @berg.ice.stitches.has(stitch)
       or (is_on_edge((old @berg).ice, stitch) and (old @berg).pose().on_cloth(stitch).y < 0)
+  }
+
+  // The water was touching it.
+  claim every stitch in (old @berg).ice.stitches {
+    @berg.ice.stitches.has(stitch) or touches_water(old @berg, stitch)
   }
 
   // Its thread has the color of the seam that showed on its stitch.
