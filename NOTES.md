@@ -6,8 +6,9 @@ None.
 ## Rules that must always hold
 1. The berg turns only when its shape has put it off balance, and a balanced berg stays put.
 2. At rest, about nine tenths of the berg lies underwater.
-3. The water unpicks one stitch at a time, from the underwater edge. Turning never adds or removes
-   a printed stitch.
+3. The water unpicks one stitch at a time. In the frame before, that stitch is underwater and
+   touches water by a side or a corner. Water is any square that isn't ice, in the running stitch's
+   row or below it. Turning never adds or removes a printed stitch.
 4. In every frame, still or turning, the printed berg is one piece with no holes. Each stitch is
    joined to all the others, and each other square to the outside, by sides or corners.
 5. Wherever the berg has rested, the waterline leaves a seam in a new color. Old seams turn with
@@ -37,7 +38,7 @@ None.
 - "Over it goes!" is said once for each roll, and never for a lean that comes back.
 - Seams cross around the berg and its heart stays blue, since nine tenths underwater matters more
   than seams through the middle.
-- Four samplers keep their first frames: 6 at size 26, 74 and 1 at size 34, and 24 at size 21.
+- Four samplers keep their first frames: 8 at size 26, 75 and 1 at size 34, and 24 at size 21.
 - The water only unpicks while the berg is still, and waits five seconds after each roll. Wet ice
   takes as long to turn white, and is blue again as soon as it goes under.
 - As a stitch melts, the berg may shift by a square, to stay in the middle and nine tenths under.

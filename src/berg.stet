@@ -1,7 +1,7 @@
 // The floating berg. Other modules can only take a stitch from it or let time pass, so nothing but
 // its own balance can turn it.
 import ./buoyancy { trim }
-import ./ice { Ice, Spot }
+import ./ice { Ice, Spot, neighbors }
 import ./pose { Pose, shows_nine_tenths, surface_row }
 import ./seam { Seam, on_top }
 
@@ -132,7 +132,7 @@ pub fn Berg.settle(edit self) {
   }
 }
 
-// The stitches that the water can reach.
+// The loose stitches that are drawn underwater. Some may be open only to the sky.
 pub fn Berg.underside(self) -> List<Spot> {
   pose = @pose()
   @ice.stitches.keys().filter(stitch => is_within_reach(@ice, pose, stitch))
@@ -142,15 +142,32 @@ fn is_within_reach(ice: Ice, pose: Pose, stitch: Spot) -> Bool {
   ice.is_loose(stitch) and pose.on_cloth(stitch).y <= surface_row
 }
 
-// Whether a stitch is drawn with water at a side or a corner. Water is any square that isn't ice,
-// in the surface's row or below it.
+// The stitches of the underside that the water touches.
+pub fn Berg.wet_underside(self) -> List<Spot> {
+  claim every stitch in result { touches_water(self, stitch) }
+
+  (pose, covered) = (@pose(), Set.of(@squares()))
+  @underside().filter(stitch => is_wet(pose.on_cloth(stitch), covered))
+}
+
+fn is_wet(square: Spot, covered: Set<Spot>) -> Bool {
+  claim if result { has_water_beside(square, covered) }
+
+  neighbors(square).any(other => other.y <= surface_row and not covered.has(other))
+}
+
+// Whether a stitch is drawn with water at a side or a corner.
 pub spec fn touches_water(berg: Berg, stitch: Spot) -> Bool {
-  square = berg.pose().on_cloth(stitch)
+  has_water_beside(berg.pose().on_cloth(stitch), Set.of(berg.squares()))
+}
+
+// Water is any square that isn't ice, in the surface's row or below it.
+spec fn has_water_beside(square: Spot, covered: Set<Spot>) -> Bool {
   any water: Spot {
     (water.x - square.x).abs() <= 1
       and (water.y - square.y).abs() <= 1
       and water.y < 0
-      and not berg.squares().has(water)
+      and not covered.has(water)
   }
 }
 

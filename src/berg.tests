@@ -22,6 +22,14 @@ test "the water reaches the edge below the surface, and nothing else" {
   expect underside.all(spot => spot.y < 9 and (spot.y == 0 or spot.x == 0 or spot.x == 19))
 }
 
+test "a stitch in the surface's row is only wet if it has water at a side or a corner" {
+  var berg = Berg(drawn(["####........####"] + List.filled(8, "################")))
+  berg.settle()
+  expect berg.pose().on_cloth(Spot { x: 8, y: 7 }).y == surface_row
+  dry = Set.of(berg.underside()).difference(Set.of(berg.wet_underside()))
+  expect dry == Set.of(List.filled_by(8, at => Spot { x: 4 + at, y: 7 }))
+}
+
 test "a pillar that loses a corner falls toward it, and lies flat" {
   var berg = block(8, 20)
 

@@ -9,18 +9,22 @@ import ./berg { Berg }
 import ./buoyancy { skyward, trim }
 import ./ice { Ice, Spot }
 
+// The stitches that a current chooses from.
+pub type Reach = underside | wet_underside
+
 pub type Current {
   // The angle that the berg would roll toward if nothing stood in its way.
   goal: F64,
   // The side of the ice where the water is warmer, and by how much.
   warmth: Vec2<F64>,
+  reach: Reach,
 }
 
 // A current that works toward a roll of between 57 and 160 degrees, one way or the other.
-pub fn Current.random(berg: Berg, edit rng: random.Rng) -> Current {
+pub fn Current.random(berg: Berg, reach: Reach, edit rng: random.Rng) -> Current {
   way = if rng.chance(0.5) { 1.0 } else { -1.0 }
   goal = berg.angle + way * (1.0 + 1.8 * rng.float())
-  Current { goal, warmth: skyward(tau * rng.float()) * rng.float() }
+  Current { goal, warmth: skyward(tau * rng.float()) * rng.float(), reach }
 }
 
 // Returns none if the water can't reach any stitch.
@@ -28,7 +32,8 @@ pub fn Current.next_stitch(self, berg: Berg) -> Spot? {
   (foot, crest) = hardest_climb(berg.ice, berg.angle, @goal)
   center = berg.ice.center()
   radius = berg.ice.radius()
-  berg.underside().max_by(stitch => {
+  choices = if @reach == :underside { berg.underside() } else { berg.wet_underside() }
+  choices.max_by(stitch => {
     point = stitch.point()
     outward = (point - center) / radius
     easing = (crest.relief(point, center) - foot.relief(point, center)) / radius

@@ -26,6 +26,10 @@ pub fn Ice.radius(self) -> F64 { (F64(@stitches.size) / pi).sqrt() }
 const ring = [(1, 0), (1, 1), (0, 1), (-1, 1), (-1, 0), (-1, -1), (0, -1), (1, -1)]
 const positions = [0, 1, 2, 3, 4, 5, 6, 7]
 
+pub fn neighbors(spot: Spot) -> List<Spot> {
+  ring.map(((across, up)) => Spot { x: spot.x + across, y: spot.y + up })
+}
+
 fn Ice.has_neighbor(self, spot: Spot, position: Int) -> Bool {
   (across, up) = ring[position]
   @stitches.has(Spot { x: spot.x + across, y: spot.y + up })

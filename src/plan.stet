@@ -3,10 +3,10 @@
 // played.
 import random
 import ./berg { Berg }
-import ./current { Current }
+import ./current { Current, Reach }
 import ./hoop { Hoop }
 import ./ice { Ice, Spot, carve }
-import ./rehearsal { Rehearsal, seam_lengths }
+import ./rehearsal { Rehearsal, melts_only_wet, seam_lengths }
 import ./sea { Sea }
 import ./seam { Seam }
 
@@ -23,6 +23,7 @@ fn currents_tried(ice: Ice) -> Size {
 
 pub type Plan { pub readonly rehearsal: Rehearsal, pub readonly sea: Sea }
   claim @rehearsal.end.seams.size == 6
+  claim melts_only_wet(@rehearsal)
   claim @sea.threads.is_empty() and @sea.room() >= @rehearsal.melt.size
   claim @sea.hoop == @rehearsal.hoop and @sea.last_berg == @rehearsal.end.squares()
 
@@ -42,12 +43,17 @@ pub fn Plan.new(hoop: Hoop, edit rng: random.Rng, most_bergs: Size = 20) -> Plan
   // counts them, and shows that each one ends.
   claim rehearse.calls.size <= most_bergs
 
+  // Currents that kept to wet stitches from the start would give kept titles other samplers. So
+  // they only do once a draft has been turned down for a dry one.
+  var reach = Reach.underside
   for _ in 0..most_bergs {
     start = Rehearsal(hoop, most_upright_berg(hoop.berg_radius(), edit rng)) else continue
-    for draft in rehearse(start, edit rng) {
+    for draft in rehearse(start, reach, edit rng) {
       rehearsal = draft.rehearsal
       sea = Sea(hoop, rehearsal.end.squares())
-      if sea.room() >= rehearsal.melt.size { return Plan { rehearsal, sea } }
+      if sea.room() < rehearsal.melt.size { continue }
+      if rehearsal.is_all_wet() { return Plan { rehearsal, sea } }
+      reach = :wet_underside
     }
   }
 
@@ -55,7 +61,7 @@ pub fn Plan.new(hoop: Hoop, edit rng: random.Rng, most_bergs: Size = 20) -> Plan
 }
 
 // The drafts that roll the berg often enough, with the best first.
-fn rehearse(start: Rehearsal, edit rng: random.Rng) -> List<Draft> {
+fn rehearse(start: Rehearsal, reach: Reach, edit rng: random.Rng) -> List<Draft> {
   claim Current.random.calls.size <= 480
   claim every draft in result { has_rolled(draft, start, rolls) }
 
@@ -65,7 +71,7 @@ fn rehearse(start: Rehearsal, edit rng: random.Rng) -> List<Draft> {
 
     var trials = List.filled_by(currents_tried(start.end.ice), index => {
       draft = index % drafts.size
-      Trial { draft, current: Current.random(drafts[draft].rehearsal.end, edit rng) }
+      Trial { draft, current: Current.random(drafts[draft].rehearsal.end, reach, edit rng) }
     })
 
     trials.parallel_each((_, edit trial) => {

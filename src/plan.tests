@@ -21,6 +21,14 @@ test "a plan gives five real rolls, and leaves a smaller berg that shows its sea
   }
 }
 
+// Every draft of this number's first berg melts a dry stitch.
+test "a berg whose drafts are all turned down for a dry stitch is followed by just one more" {
+  set_time_limit(120s)
+  var rng = random.new(252), same_rng = random.new(252)
+  expect Plan(Hoop { size: 21 }, edit rng, most_bergs: 1) fails NoPlan {}
+  expect Plan(Hoop { size: 21 }, edit same_rng, most_bergs: 2) succeeds
+}
+
 test "a berg that's too large for its hoop isn't rehearsed" {
   var rng = random.new(1)
   start = most_upright_berg(11.0, edit rng)
@@ -34,7 +42,7 @@ test "the smallest berg has enough left for its last rolls, so that no other has
   hoop = Hoop { size: 21 }
   var rng = random.new(each(39, 50, 53))
   start = Rehearsal(hoop, most_upright_berg(hoop.berg_radius(), edit rng)) else never
-  expect not rehearse(start, edit rng).is_empty()
+  expect not rehearse(start, :underside, edit rng).is_empty()
 }
 
 test "the search carves another berg when one won't do, but no more than it may" {

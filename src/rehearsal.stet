@@ -1,5 +1,5 @@
 // A berg, and an order in which it can melt with every picture fit to play.
-import ./berg { Berg, longest_sway }
+import ./berg { Berg, longest_sway, touches_water }
 import ./hoop { Hoop }
 import ./ice { Ice, Spot }
 import ./patch { is_solid }
@@ -74,6 +74,48 @@ pub fn Rehearsal.after(take self, stitch: Spot) -> Rehearsal? {
   berg.unpick(stitch)
   if not settles_well(hoop, edit berg, edit sways) { return none }
   Rehearsal { hoop, start, melt: melt + [stitch], end: berg, film: proof_only(film + sways) }
+}
+
+// Plays the melt again, to see whether the water touches each stitch as it goes. Only a finished
+// rehearsal is asked, so the search doesn't pay for this at every step.
+pub fn Rehearsal.is_all_wet(self) -> Bool {
+  claim terminates
+  claim if result { melts_only_wet(self) }
+
+  var berg = copy @start
+  spec var at = 0
+  loop {
+    invariant 0 <= at < @film.size and identical(berg, @film[at])
+    invariant every earlier in 0..at { melts_wet(self, @film[earlier]) }
+    decreases @film.size - at
+
+    proof what_comes_next(self, at)
+    if berg.is_at_rest {
+      stitch = @melt.get(@start.ice.stitches.size - berg.ice.stitches.size) else return true
+      if not berg.wet_underside().has(stitch) { return false }
+
+      // allow(slow-guard): this costs less than finding the underside did.
+      berg.unpick(stitch)
+    } else {
+      berg.sway()
+    }
+
+    spec at += 1
+  }
+}
+
+pub spec fn melts_only_wet(rehearsal: Rehearsal) -> Bool {
+  every berg in rehearsal.film { melts_wet(rehearsal, berg) }
+}
+
+// If a stitch melts from this berg of the film, the water touches it.
+spec fn melts_wet(rehearsal: Rehearsal, berg: Berg) -> Bool {
+  melted = rehearsal.start.ice.stitches.size - berg.ice.stitches.size
+  if berg.is_at_rest and 0 <= melted < rehearsal.melt.size {
+    touches_water(berg, rehearsal.melt[melted])
+  } else {
+    true
+  }
 }
 
 // Lets the berg come to rest, and returns whether that's fit to play. It has to look right all the

@@ -5,7 +5,7 @@ import ./hoop { Hoop }
 import ./ice { Spot, is_on_edge }
 import ./plan { Plan }
 import ./pose { Pose }
-import ./rehearsal { Rehearsal, is_fit, what_comes_next }
+import ./rehearsal { Rehearsal, is_fit, melts_only_wet, what_comes_next }
 import ./sea { Sea, drift_left }
 import ./seam { on_top }
 
@@ -46,6 +46,7 @@ pub type Sampler {
     and identical(@berg, @rehearsal.film[@place.at])
   claim is_fit(@hoop, @berg)
   claim @rehearsal.end.seams.size == 6
+  claim melts_only_wet(@rehearsal)
 
   // The sea has a thread for every stitch that's gone, and room for the rest.
   claim @sea.threads.size == @rehearsal.start.ice.stitches.size - @berg.ice.stitches.size
@@ -174,6 +175,7 @@ fn Sampler.melt_if_due(edit self) {
   stitch = @rehearsal.melt.get(@sea.threads.size) else return
   if @since_seam < paling_frames or @since_stitch < melting_frames / @rehearsal.melt.size { return }
   proof what_comes_next(@rehearsal, @place.at)
+  prove touches_water(@berg, stitch)
   pose = @berg.pose()
   square = pose.on_cloth(stitch)
   @sea.release(square, @berg.seam_at(pose, square), @berg.squares())

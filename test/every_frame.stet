@@ -21,13 +21,16 @@ const covered_seam = (34, 48)
 // Each of these once melted a stitch that the water didn't touch.
 const dry_stitches: List<(Int, Int)> = [(21, 17), (21, 72), (26, 7), (34, 8)]
 
+// The largest of these needs two searches, perhaps in a slow build that shares the machine.
+const patience = 360s
+
 fn report(size: Int, seed: Int) -> Text? {
   program = Env.get("PROGRAM") else panic("stet test --scripts names the program")
-  output = exec.output("{program} --seed {seed} --size {size}", timeout: 120s)
+  output = exec.output("{program} --seed {seed} --size {size}", timeout: patience)
   number = 100 * seed + size
   last = exec.output(
     "{program} --seed {seed} --size {size} --last --color --picture picture-{number}",
-    timeout: 120s,
+    timeout: patience,
   )
   fault = printed.fault_with_colors(size, output, last)
     else wrong_picture(size, last.lines(), io.read("./picture-{number}"))
@@ -42,7 +45,8 @@ fn wrong_rest(program: Path, size: Int, seed: Int, output: Str) -> Text? {
     frame.seams.size == rest and (rest == 6 or frame.caption.starts_with("It rests"))
   }) else return "rest {rest} is missing"
 
-  chart = exec.output("{program} --seed {seed} --size {size} --rest {rest} --chart", timeout: 120s)
+  chart =
+    exec.output("{program} --seed {seed} --size {size} --rest {rest} --chart", timeout: patience)
   wrong_chart(frame, chart)
 }
 

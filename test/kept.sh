@@ -3,10 +3,14 @@
 set -eu
 kept=$(dirname "$0")/kept
 
-"$PROGRAM" --seed 7 --size 26 --rest 3 > out
-diff "$kept/7-26-rest-3.txt" out
-"$PROGRAM" --seed 7 --size 26 --chart > out
-diff "$kept/7-26-chart-6.txt" out
+"$PROGRAM" --seed 9 --size 26 --rest 3 > out
+diff "$kept/9-26-rest-3.txt" out
+"$PROGRAM" --seed 9 --size 26 --chart > out
+diff "$kept/9-26-chart-6.txt" out
+"$PROGRAM" --seed 16 --size 21 --rest 4 > out
+diff "$kept/16-21-rest-4.txt" out
+"$PROGRAM" --seed 7 --size 34 --chart > out
+diff "$kept/7-34-chart-6.txt" out
 echo q | "$PROGRAM" --seed 2 --size 26 --rest 2 --chart --color > out
 diff "$kept/2-26-chart-2.txt" out
 "$PROGRAM" --seed 2 --size 44 --rest 1 --chart > out
@@ -18,8 +22,8 @@ diff "$kept/1-26-chart-1.txt" out
 printf '59\nq\n' | "$PROGRAM" --seed 1 --size 26 --color --picture played.png > out
 cmp first.png played.png
 
-printf '2\nq\n' | "$PROGRAM" --seed 4 --size 21 --picture berg.png > out
-diff "$kept/4-21-opening.txt" out
+printf '2\nq\n' | "$PROGRAM" --seed 3 --size 21 --picture berg.png > out
+diff "$kept/3-21-opening.txt" out
 cp berg.png before.png
 code=0
 echo e | "$PROGRAM" --seed 5 --size 21 --picture berg.png > out 2> error || code=$?

@@ -1,11 +1,11 @@
-     Iceberg Sampler  ╾─█══█─┨  No. 6, size 26
+     Iceberg Sampler  ╾─█══█─┨  No. 8, size 26
                  ▄▄▄▄██████████▄▄▄▄                 
              ▄▄██▀▀▀            ▀▀▀██▄▄             
           ▄██▀▀     +         ·      ▀▀██▄          
-        ▄█▀▀  ·            XX       +   ▀▀█▄        
-      ▄█▀         ·        XXXX   ·        ▀█▄      
-    ▄██   +      XX      XXXXXXXX         ·  ██▄    
-   ▄█▀       XXXXXX    XXXXXXXXXXXX  XX       ▀█▄   
+        ▄█▀▀  ·      XXXX           +   ▀▀█▄        
+      ▄█▀         ·  XXXXXX       ·        ▀█▄      
+    ▄██   +        XXXXXXXX        XX     ·  ██▄    
+   ▄█▀         XX  XXXXXXXXXX    XXXXXX       ▀█▄   
   ▄█▀━ ━━ ━××××××××××××××××××××××××××××××━ ━━ ━▀█▄  
  ▄█▀       ××××××××××××××××××××××××××××××       ▀█▄   @@ poppy
  ██      ××××××××××××××××××××××××××××××××××      ██ 
@@ -16,12 +16,12 @@
 ██     ××××××××××××××××××××××××××××××××××××××     ██
 ▀█     ××××××××××××××××××××××××××××××××××××××     █▀
  ██      ××××××××××××××××××××××××××××××××××      ██ 
- ▀█▄       ××××××××××××××××××××××××××××××××     ▄█▀ 
-  ▀█▄        ××××××××××××××××××××××××××××      ▄█▀  
-   ▀█▄         ××××××××××××××××××××××××       ▄█▀   
-    ▀██          ××××××××××××××××            ██▀    
-      ▀█▄          ××××××××××××            ▄█▀      
-        ▀█▄▄           ××××××           ▄▄█▀        
+ ▀█▄     ××××××××××××××××××××××××××××××××       ▄█▀ 
+  ▀█▄      ××××××××××××××××××××××××××××        ▄█▀  
+   ▀█▄       ××××××××××××××××××××××××         ▄█▀   
+    ▀██            ××××××××××××××××××        ██▀    
+      ▀█▄              ××××××××××××        ▄█▀      
+        ▀█▄▄             ××××           ▄▄█▀        
           ▀██▄▄                      ▄▄██▀          
              ▀▀██▄▄▄            ▄▄▄██▀▀             
                  ▀▀▀▀██████████▀▀▀▀                 

@@ -1,4 +1,4 @@
-Iceberg Sampler  ╾─█══█─┨  No. 4, size 21
+Iceberg Sampler  ╾─█══█─┨  No. 3, size 21
              ▄▄▄██████████▄▄▄             
          ▄▄██▀▀▀+         ▀▀▀██▄▄         
        ▄██▀·      XX    ·    + ▀██▄       
@@ -11,17 +11,17 @@ Iceberg Sampler  ╾─█══█─┨  No. 4, size 21
 ██    ××××××××××××××××××××××××××××××    ██
 ██    ××××××××××××××××××××××××××××××    ██
 ██    ××××××××××××××××××××××××××××××    ██
-██      ××××××××××××××××××××××××××      ██
+██    ××××××××××××××××××××××××××××××    ██
  ██     ××××××××××××××××××××××××××     ██ 
- ▀█▄      ××××××××××××××××××××××      ▄█▀ 
-  ▀█▄         ××××××××××××××××       ▄█▀  
+ ▀█▄    ××××××××××××××××××××××××××    ▄█▀ 
+  ▀█▄       ××××××××××××××××××       ▄█▀  
    ▀██          ××××××××××××        ██▀   
-     ▀█▄            ××××××        ▄█▀     
+     ▀█▄          ××××××          ▄█▀     
        ▀██▄                    ▄██▀       
          ▀▀██▄▄▄          ▄▄▄██▀▀         
              ▀▀▀██████████▀▀▀             
 It rests, and the sea sews a seam.
-Iceberg Sampler  ╾─█══█─┨  No. 4, size 21
+Iceberg Sampler  ╾─█══█─┨  No. 3, size 21
              ▄▄▄██████████▄▄▄             
          ▄▄██▀▀▀+         ▀▀▀██▄▄         
        ▄██▀·      XX    ·    + ▀██▄       
@@ -34,17 +34,17 @@ Iceberg Sampler  ╾─█══█─┨  No. 4, size 21
 ██    ××××××××××××××××××××××××××××××    ██
 ██    ××××××××××××××××××××××××××××××    ██
 ██    ××××××××××××××××××××××××××××××    ██
-██      ××××××××××××××××××××××××××      ██
+██    ××××××××××××××××××××××××××××××    ██
  ██     ××××××××××××××××××××××××××     ██ 
- ▀█▄      ××××××××××××××××××××××      ▄█▀ 
-  ▀█▄         ××××××××××××××××       ▄█▀  
+ ▀█▄    ××××××××××××××××××××××××××    ▄█▀ 
+  ▀█▄       ××××××××××××××××××       ▄█▀  
    ▀██          ××××××××××××        ██▀   
-     ▀█▄            ××××××        ▄█▀     
+     ▀█▄          ××××××          ▄█▀     
        ▀██▄                    ▄██▀       
          ▀▀██▄▄▄          ▄▄▄██▀▀         
              ▀▀▀██████████▀▀▀             
 It rests, and the sea sews a seam.
-Iceberg Sampler  ╾─█══█─┨  No. 4, size 21
+Iceberg Sampler  ╾─█══█─┨  No. 3, size 21
              ▄▄▄██████████▄▄▄             
          ▄▄██▀▀▀+         ▀▀▀██▄▄         
        ▄██▀·      XX    ·    + ▀██▄       
@@ -57,12 +57,12 @@ Iceberg Sampler  ╾─█══█─┨  No. 4, size 21
 ██    ××××××××××××××××××××××××××××××    ██
 ██    ××××××××××××××××××××××××××××××    ██
 ██    ××××××××××××××××××××××××××××××    ██
-██      ××××××××××××××××××××××××××      ██
+██    ××××××××××××××××××××××××××××××    ██
  ██     ××××××××××××××××××××××××××     ██ 
- ▀█▄      ××××××××××××××××××××××      ▄█▀ 
-  ▀█▄         ××××××××××××××××       ▄█▀  
+ ▀█▄    ××××××××××××××××××××××××××    ▄█▀ 
+  ▀█▄       ××××××××××××××××××       ▄█▀  
    ▀██          ××××××××××××        ██▀   
-     ▀█▄            ××××××        ▄█▀     
+     ▀█▄          ××××××          ▄█▀     
        ▀██▄                    ▄██▀       
          ▀▀██▄▄▄          ▄▄▄██▀▀         
              ▀▀▀██████████▀▀▀             

@@ -1,32 +1,32 @@
-             Iceberg Sampler  ╾─█══█─┨  No. 74, size 34
+             Iceberg Sampler  ╾─█══█─┨  No. 75, size 34
                         ▄▄▄▄████████████▄▄▄▄                        
                    ▄▄███▀▀▀              ▀▀▀███▄▄                   
                ▄▄██▀▀      +                   ▀▀██▄▄               
-             ▄██▀            XXXX      ·           ▀██▄             
-          ▄▄█▀    ·        XXXXXXXX             +     ▀█▄▄          
-         ██▀               XXXXXXXX         ·           ▀██         
-       ▄█▀   +         · XXXXXXXXXXXX      XXXX           ▀█▄       
-     ▄██         XXXX  XXXXXXXXXXXXXXXX  XXXXXXXXXX    ·    ██▄     
-    ▄█▀        XXXXXXXXXXXXXXXXXXXXXXXXXXXXXXXXXXXXXX        ▀█▄    
-   ▄█▀ ━━ ━━ ××××××××××××××××××××××××××××××××××××××××━ ━━ ━━ ━▀█▄   
+             ▄██▀            XX        ·           ▀██▄             
+          ▄▄█▀    ·          XXXX               +     ▀█▄▄          
+         ██▀               XXXXXX           ·           ▀██         
+       ▄█▀   +         ·   XXXXXXXX          XX           ▀█▄       
+     ▄██                 XXXXXXXXXXXX      XXXXXX      ·    ██▄     
+    ▄█▀          XXXXXX  XXXXXXXXXXXXXX  XXXXXXXXXX          ▀█▄    
+   ▄█▀ ━━ ━━ ━━××××××××××××××××××××××××××××××××××××××━ ━━ ━━ ━▀█▄   
   ▄█▀        ××××××××××××××××××××××××××××××××××××××××××        ▀█▄  
   ██         ××××××××××××××××××××××××××××××××××××××××××         ██  
- ██        ××××××××××××××××××××××××××××××××××××××××××××××        ██   @@ poppy
+ ██        ××××××××××××××××××××××××××××××××××××××××××××          ██   @@ poppy
  █▀        ××××××××××××××××××××××××××××××××××××××××××××××        ▀█ 
-██       ××××××××××××××××××××××××××××××××××××××××××××××××         ██
+██         ××××××××××××××××××××××××××××××××××××××××××××××         ██
+██         ××××××××××××××××××××××××××××××××××××××××××××××         ██
 ██       ××××××××××××××××××××××××××××××××××××××××××××××××××       ██
 ██       ××××××××××××××××××××××××××××××××××××××××××××××××××       ██
 ██       ××××××××××××××××××××××××××××××××××××××××××××××××××       ██
 ██       ××××××××××××××××××××××××××××××××××××××××××××××××××       ██
-██       ××××××××××××××××××××××××××××××××××××××××××××××××××       ██
- █▄        ××××××××××××××××××××××××××××××××××××××××××××××        ▄█ 
- ██        ××××××××××××××××××××××××××××××××××××××××××××××        ██ 
+ █▄      ××××××××××××××××××××××××××××××××××××××××××××××××        ▄█ 
+ ██        ××××××××××××××××××××××××××××××××××××××××××××          ██ 
   ██       ××××××××××××××××××××××××××××××××××××××××××××         ██  
   ▀█▄        ××××××××××××××××××××××××××××××××××××××××          ▄█▀  
    ▀█▄         ××××××××××××××××××××××××××××××××××××           ▄█▀   
-    ▀█▄                ××××××××××××××××××××××××××            ▄█▀    
-     ▀██                   ××××××××××××××××××               ██▀     
-       ▀█▄                   ××××××××××××××               ▄█▀       
+    ▀█▄            ××××××××××××××××××××××××××××××            ▄█▀    
+     ▀██               ××××××××××××××××××××××               ██▀     
+       ▀█▄                 ××××××××××××××××               ▄█▀       
          ██▄                   ××××××××××               ▄██         
           ▀▀█▄                     ××                 ▄█▀▀          
              ▀██▄                                  ▄██▀             
