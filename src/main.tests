@@ -520,6 +520,23 @@ test "a save that fails is reported under the whole frame, and leaves nothing" w
   })
 }
 
+test "a report that's too long for one row still gives the sampler's number and size"
+    with scenarios {
+  set_time_limit(120s)
+  with_tool(() => {
+    name = "Pictures/presents/iceberg-sampler-for-ann-and-bo-2027.png"
+    write_file("Pictures/presents/other.png", "mine")
+    var user = Viewer("--seed 1 --picture {name}", 80, 24)
+    user.watch(1s)
+    write_file(name, "mine")
+    user.type_line("e")
+    user.watch(1s)
+    expect user.process.exit_code() == 1
+    expect user.window().last_items(2).join("")
+      == "iceberg: \"{name}\": it already exists (No. 1, size 21)"
+  })
+}
+
 // This sampler has a thread in the third row from the bottom, so a long name goes in the one above.
 const long_name = "--name \"-Mary-Jo & Ida, X.\""
 
