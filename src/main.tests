@@ -537,6 +537,52 @@ test "a report that's too long for one row still gives the sampler's number and 
   })
 }
 
+// A file's name of some length, in as many folders as that needs.
+fn name_of_length(length: Int) -> Text {
+  "{"f".repeat(99)}/".repeat((length - 1) / 100) + "n".repeat((length - 1) % 100 + 1)
+}
+
+// Has a run find its picture's name taken at the end, and returns the report that it owes.
+fn spoil_save(process: HostProcess, name: Str) -> Text {
+  expect process.wait_for_exit(1s) is none
+  write_file(name, "mine")
+  "iceberg: \"{name}\": it already exists (No. 2, size 21)"
+}
+
+// With a name of 7 bytes, the report just fills a row of 54 columns.
+test "a failed save is reported in full, and hides no frame unless it wraps" with scenarios {
+  set_time_limit(240s)
+  (length, columns, rows) =
+    each((7, 54, 24), (8, 54, 24), (7, 54, 25), (8, 54, 25), (300, 80, 30), (1500, 80, 24))
+  with_tool(() => {
+    name = name_of_length(length)
+    write_file("{name}-other", "mine")
+    var user = Viewer("--seed 2 --size 21 --picture {name}", columns, rows)
+    report = spoil_save(user.process, name)
+    user.watch(1s)
+    user.type_line("e")
+    user.watch(1s)
+    expect user.process.exit_code() == 1 and user.lost_line() == none
+    report_rows = report.bytes.chunks(columns).map(row => row.trim_end().utf8_lossy())
+    expect user.window().last_items(report_rows.size) == report_rows
+    if report.size <= columns {
+      expect user.window() == (user.seen.last() else never) + [report]
+    }
+  })
+}
+
+test "a failed save is reported in full to a file or a pipe" with scenarios {
+  set_time_limit(120s)
+  name = name_of_length(each(5, 1500))
+  with_tool(() => {
+    write_file("{name}-other", "mine")
+    process = start_command("--seed 2 --size 21 --picture {name}")
+    report = spoil_save(process, name)
+    process.type_text("q\n")
+    expect process.wait_for_exit(1m) == 1 and process.stderr() == "{report}\n"
+  })
+}
+
 // This sampler has a thread in the third row from the bottom, so a long name goes in the one above.
 const long_name = "--name \"-Mary-Jo & Ida, X.\""
 
