@@ -32,6 +32,8 @@ None.
     the scrollback.
 18. Within a second of `fg`, the frame is whole again, with its prompt if it had one, or the request
     for room shows.
+19. The report of a save that fails at the end is never cut short, and closes with the title's
+    number and size. If it takes one row, the whole frame still shows.
 
 ## Other rules
 - A lean of up to 23 degrees counts as the same rest, and leaves no new seam.

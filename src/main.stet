@@ -125,9 +125,18 @@ fn keep_picture(path: Path, sampler: Sampler, signed: Signature?) -> u8 {
   }
 
   keepsake.save(path, png.encode(embroidery.paint(sampler, signed))) catch e {
-    screen.report_under_frame(sampler.hoop.size, "iceberg: {e}")
+    // The report may scroll the title away, so it gives what's needed to try again.
+    (_, number) = picture.title(sampler)
+    report = "iceberg: {quoted_in_full(e.path)}: {e.reason} ({number})"
+    screen.report_under_frame(sampler.hoop.size, report)
     return 1
   }
 
   0
+}
+
+// Quotes a path as an io.Error does, but without cutting a long one short.
+fn quoted_in_full(path: Str) -> Text {
+  escaped = path.chars.map(character => "{quoted_line("{character}")}".replace("\"", ""))
+  "\"{escaped.join("")}\""
 }

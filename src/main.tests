@@ -515,7 +515,8 @@ test "a save that fails is reported under the whole frame, and leaves nothing" w
     user.watch(1s)
     reason = if is_taken { "it already exists" } else { "the disk is full" }
     expect user.process.exit_code() == 1
-    expect user.window() == rows_of("{last_frame()}iceberg: \"berg.png\": {reason}")
+    expect user.window()
+      == rows_of("{last_frame()}iceberg: \"berg.png\": {reason} (No. 1, size 21)")
     expect files().map(name => read_file(name)) == if is_taken { [some("mine")] } else { [] }
   })
 }
@@ -535,6 +536,11 @@ test "a report that's too long for one row still gives the sampler's number and 
     expect user.window().last_items(2).join("")
       == "iceberg: \"{name}\": it already exists (No. 1, size 21)"
   })
+}
+
+test "a path that isn't long is quoted just as in any other report" (path: Text) {
+  failure = io.Error { path: path.first_bytes(200), reason: :exists }
+  expect "{quoted_in_full(failure.path)}: {failure.reason}" == "{failure}"
 }
 
 // A file's name of some length, in as many folders as that needs.

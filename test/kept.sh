@@ -31,3 +31,13 @@ test $code -eq 1
 test ! -s out
 grep -q berg.png error
 cmp before.png berg.png
+
+# A refusal before the first frame has no title to give.
+long=Pictures/presents/iceberg-sampler-for-ann-and-bo-2027.png
+mkdir -p Pictures/presents
+echo mine > $long
+code=0
+echo e | "$PROGRAM" --seed 1 --size 21 --picture $long > out 2> error || code=$?
+test $code -eq 1
+test ! -s out
+test "$(cat error)" = "iceberg: \"$long\": it already exists"

@@ -76,7 +76,7 @@ exits_leaving_nothing shows_just last
 start taken '--picture berg.png'
 echo mine > berg.png
 press e Enter
-{ cat last; echo 'iceberg: "berg.png": it already exists'; } > report
+{ cat last; echo 'iceberg: "berg.png": it already exists (No. 1, size 26)'; } > report
 soon shows_just report
 soon test -s taken.code
 test "$(cat taken.code)" -eq 1
@@ -148,3 +148,14 @@ for rows in $(seq 26 2 70) 24 70 24 70; do
 done
 soon is_whole
 quits_keeping hundred
+
+# A report of two rows pushes the title out of the window, but gives its number and size.
+long=Pictures/presents/iceberg-sampler-for-ann-and-bo-2027.png
+mkdir -p Pictures/presents
+start_in_shell long "--picture $long; echo \$? > long.code"
+echo mine > $long
+press e Enter
+soon test -s long.code
+test "$(cat long.code)" -eq 1
+shows_report() { window | tr -d '\n' | grep -qF "iceberg: \"$long\": it already exists (No. 1, size 21)"; }
+soon shows_report
