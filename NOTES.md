@@ -1,7 +1,8 @@
 # Notes
 
 ## Open questions
-None.
+- What should a run do after Ctrl-Z and `bg`? The ticket only speaks of `fg`. For now it plays on,
+  and draws over the window that the shell is using, so rule 17 doesn't hold for `bg`.
 
 ## Rules that must always hold
 1. The berg turns only when its shape has put it off balance, and a balanced berg stays put.
