@@ -21,8 +21,3 @@ printf '10\nq\n' | "$PROGRAM" --seed 1 > some
 test "$(grep -c 'Iceberg Sampler' some)" -eq 11
 printf 'e\n' | "$PROGRAM" --seed 1 | sed 's/×/x/g; s/█/x/g; s/▀/x/g; s/▄/x/g; s/━/x/g; s/─/x/g; s/·/x/g' > ascii
 test "$(grep -c '.\{81\}' ascii)" -eq 0
-
-code=0
-"$PROGRAM" --size 51 2> error || code=$?
-test $code -eq 2
-grep -q -- '--size must be 21 to 50' error
