@@ -26,6 +26,7 @@ prints openings/24-21 'mend\nq\n' --seed 24 --size 21
 grep -q commands error
 
 # Plays go on to the last frame.
+prints plays/1-21 ' 1 \r\nEND\n' --seed 1 --size 21
 prints plays/1-26-for-ida 'e\n' --seed 1 --size 26 --name '  for ida '
 prints plays/118-21 '1\nmend\ne\n' --seed 118 --size 21
 grep -q commands error
@@ -33,6 +34,7 @@ grep -q commands error
 # Rests before the last.
 prints rests/9-26-rest-3 '' --seed 9 --size 26 --rest 3
 prints rests/16-21-rest-4 '' --seed 16 --size 21 --rest 4
+prints rests/1-21-rest-2-color '' --seed 1 --size 21 --rest 2 --color
 prints rests/1-26-rest-5-ida '' --seed 1 --size 26 --rest 5 --name Ida
 
 # Last frames.
@@ -45,6 +47,12 @@ prints last_frames/9-34-ann-and-bo '' \
   --seed 9 --size 34 --last --name 'Ann & Bo, 2027' --picture present.png
 prints last_frames/3-22-mary-jo '' --seed 3 --size 22 --rest 6 --name "Mary-Jo O'Neil Jr."
 
+# This one would be another sampler if the planner let a seam's length jump as the berg turns.
+prints last_frames/48-38 '' --seed 48 --size 38 --last
+
+# This one's best draft is turned down for a dry stitch.
+prints last_frames/17-21 '' --seed 17 --size 21 --last
+
 # A name may land in the sky, or touch a thread.
 prints last_frames/3306-21-grandma-rose '' --seed 3306 --size 21 --last --name 'Grandma Rose'
 prints last_frames/730-21-ann-and-bo '' --seed 730 --size 21 --last --name 'Ann & Bo, 2027'
@@ -56,6 +64,9 @@ prints charts/2-26-rest-2 'q\n' --seed 2 --size 26 --rest 2 --chart --color
 prints charts/2-44-rest-1 '' --seed 2 --size 44 --rest 1 --chart
 prints charts/1-26-rest-1 '' --seed 1 --size 26 --rest 1 --chart --picture first.png
 prints charts/1-26-rest-6-ida '' --seed 1 --size 26 --chart --name Ida
+
+# This one is a second berg, whose currents keep to wet stitches.
+prints charts/252-21-rest-6 '' --seed 252 --size 21 --last --chart
 
 # However a frame is reached, its picture has the same bytes, and the same name if it's signed.
 printf '59\nq\n' | "$PROGRAM" --seed 1 --size 26 --color --picture played.png > out

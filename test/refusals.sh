@@ -18,6 +18,7 @@ refuses() {
 # Options.
 refuses 2 '--size must be 21 to 50' --size 51
 refuses 2 --rest --seed 7 --size 26 --rest 7
+refuses 2 --last --seed 1 --size 21 --rest 6 --last
 
 # Names.
 for name in "Mary-Ann O'Neil Jr." 'Zoë' '   ' '' "$(printf 'Zo\353')"; do
@@ -26,7 +27,11 @@ for name in "Mary-Ann O'Neil Jr." 'Zoë' '   ' '' "$(printf 'Zo\353')"; do
   test ! -e refused.png
 done
 
+# The name is judged before the picture's file is tried.
+refuses 2 --name --seed 1 --size 21 --last --picture missing/berg.png --name 'Zoë'
+
 # Pictures.
+refuses 1 missing/berg.png --seed 1 --size 21 --last --picture missing/berg.png
 printf '2\nq\n' | "$PROGRAM" --seed 3 --size 21 --picture berg.png > out
 cp berg.png before.png
 refuses 1 berg.png --seed 5 --size 21 --picture berg.png
