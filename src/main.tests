@@ -1,6 +1,5 @@
 // These tests run the real main on a simulated machine.
 import sim
-import extra/tui
 import server/scenarios {
   CommandResult, HostProcess, main_host, read_file, read_file_bytes, run_command, start_command,
   write_file,
@@ -9,196 +8,166 @@ import /test/charts { wrong_chart }
 import /test/frames
 import /test/pictures { wrong_picture }
 import /test/printed
-import /test/viewer { Rows, Viewer, captioned, complaint, film, prompt, rows_of }
-
-const small = "--seed 1 --size 21"
-const frame_lines = 23
-const last_caption = "Every way it has ever floated. Yours to keep."
-
-fn with_tool(scene: fn()) { scenarios.run(main, autostart: false, scene) }
-
-fn last_frame() -> Text { run_command("{small} --last").stdout }
-
-// What a terminal of 80 by 24 shows, without the spaces at the ends of its lines.
-fn visible(process: HostProcess) -> List<Text> {
-  var pane = tui.Pane.new(80, 24, 0)
-  _ = pane.push(process.terminal_output().bytes)
-  pane.frame(0).text().trim_end().lines().map(line => "{line.trim_end()}")
+import /test/scenes/tool {
+  at_terminal, files, frame_lines, last_caption, last_frame, run, saved, small, with_tool,
 }
+import /test/viewer { Rows, Viewer, captioned, complaint, film, prompt, rows_of, wrapped }
 
-test "a pipe gets every frame in plain lines, and --last gets the last of them" with scenarios {
+with scenarios
+
+test "a pipe gets every frame in plain lines, and --last gets the last of them" {
   set_time_limit(120s)
-  with_tool(() => {
-    all = run_command(small)
-    expect all.exit_code == 0 and all.stderr == ""
-    expect all.stdout.lines().size == frame_lines * all.stdout.count("Iceberg Sampler")
-    expect all.stdout.count("Iceberg Sampler") > 1000
-    expect all.stdout.count("No. 1, size 21\n") == all.stdout.count("Iceberg Sampler")
-    expect not all.stdout.contains("\u{1b}")
-    expect all.stdout.ends_with(last_frame())
-    expect last_frame().lines().size == frame_lines
-    expect last_frame().ends_with("{last_caption}\n")
-  })
+  all = run(small)
+  expect all.exit_code == 0 and all.stderr == ""
+  expect all.stdout.lines().size == frame_lines * all.stdout.count("Iceberg Sampler")
+  expect all.stdout.count("Iceberg Sampler") > 1000
+  expect all.stdout.count("No. 1, size 21\n") == all.stdout.count("Iceberg Sampler")
+  expect not all.stdout.contains("\u{1b}")
+  expect all.stdout.ends_with(last_frame())
+  expect last_frame().lines().size == frame_lines
+  expect last_frame().ends_with("{last_caption}\n")
 }
 
-// The last frame of the sampler that a title names, kept in the way that README.md shows.
-fn kept_from(title: Str) -> Text {
+// The arguments that README.md gives for keeping the last frame of the sampler in a title.
+fn keeping(title: Str) -> Text {
   (_, some(name)) = title.cut_text("No. ") else never
   (seed, some(size)) = name.cut_text(", size ") else never
-  run_command("--seed {seed} --size {size} --last").stdout
+  "--seed {seed} --size {size} --last"
 }
 
-test "the title brings back a sampler whose number and size the viewer didn't choose"
-    with scenarios {
+test "the title brings back a sampler whose number and size the viewer didn't choose" {
   set_time_limit(120s)
-  with_tool(() => {
-    var user = Viewer("", 80, 26)
+  at_terminal("", 80, 26, (edit user) => {
     user.type_line("e")
     user.watch(1s)
     title = user.seen[0][0]
     expect title.ends_with(", size 23")
-    expect rows_of(kept_from(title)) == user.window()
+    expect rows_of(run_command(keeping(title)).stdout) == user.window()
   })
 }
 
-test "the number on a sampler stitches it again, and another number doesn't" with scenarios {
+test "the number on a sampler stitches it again, and another number doesn't" {
   set_time_limit(120s)
-  with_tool(() => {
-    first = run_command("--size 21 --last").stdout
-    expect kept_from(first.lines()[0]) == first
-    expect run_command("--size 21 --last --seed 2").stdout.lines()[1..] != last_frame().lines()[1..]
+  first = run("--size 21 --last").stdout
+  expect run(keeping(first.lines()[0])).stdout == first
+  expect run("--size 21 --last --seed 2").stdout.lines()[1..] != last_frame().lines()[1..]
+}
+
+test "--color colors a file" {
+  set_time_limit(120s)
+  expect run("{small} --last --color").stdout.contains("\u{1b}[")
+}
+
+test "a terminal waits for Enter, plays for about two minutes, and keeps the last frame" {
+  set_time_limit(120s)
+  last = last_frame()
+  at_terminal("--seed 1", 80, 24, (edit user) => {
+    user.watch(1h)
+    expect user.process.exit_code() is none and user.window().last() == prompt
+    user.type_line("")
+    user.watch(80s)
+    expect user.process.exit_code() is none
+    user.watch(80s)
+    expect user.process.exit_code() == 0 and user.window() == rows_of(last)
   })
 }
 
-test "--color colors a file" with scenarios {
-  set_time_limit(120s)
-  with_tool(() => expect run_command("{small} --last --color").stdout.contains("\u{1b}["))
-}
+test "a hoop that can't be drawn is refused" {
+  for wrong in ["--size 20", "--size 51", "--speed 0", "--seed -1", "--seed 4294967296"] {
+    result = run(wrong)
+    expect result.exit_code == 2 and result.stdout == ""
+  }
 
-test "a terminal waits for Enter, plays for about two minutes, and keeps the last frame"
-    with scenarios {
-  set_time_limit(120s)
-  with_tool(() => {
-    process = start_command("--seed 1", has_terminal: true)
-    expect process.wait_for_exit(1h) is none
-    expect visible(process).last() == "Enter: play  r: roll  N: N frames  e: end  q: quit"
-    process.type_text("\r")
-    expect process.wait_for_exit(80s) is none
-    expect process.wait_for_exit(80s) == 0
-    expect visible(process) == last_frame().lines().map(line => "{line.trim_end()}")
-  })
-}
-
-test "a hoop that can't be drawn is refused" with scenarios {
-  set_time_limit(120s)
-  with_tool(() => {
-    for wrong in ["--size 20", "--size 51", "--speed 0", "--seed -1", "--seed 4294967296"] {
-      result = run_command(wrong)
-      expect result.exit_code == 2 and result.stdout == ""
-    }
-
-    cramped = start_command("--size 22", has_terminal: true)
-    expect cramped.wait_for_exit(1s) == 2
-    expect visible(cramped)
+  at_terminal("--size 22", 80, 24, (edit user) => {
+    expect user.process.wait_for_exit(1s) == 2
+    expect rows_of(user.process.terminal_output())
       == ["iceberg: the hoop needs a terminal of 56 columns and 25 rows, or --last"]
   })
 }
 
-fn frames_for(input: Str) -> Int {
-  run_command(small, input: input).stdout.count("Iceberg Sampler")
+fn frames_for(input: Str) -> Int { run(small, input: input).stdout.count("Iceberg Sampler") }
+
+test "commands step, skip and quit" {
+  set_time_limit(120s)
+  expect frames_for("q\n") == 1
+  expect frames_for("0\n3\n 2 \r\nQuit\n") == 6
+  expect frames_for("end\n") == 2
+  expect run(small, input: "5\ne").stdout.ends_with(last_frame())
+  expect run(small, input: "18446744073709551615\nq\n").stdout.ends_with(last_frame())
 }
 
-test "commands step, skip and quit" with scenarios {
+test "r plays until one more seam has been sewn" {
   set_time_limit(120s)
-  with_tool(() => {
-    expect frames_for("q\n") == 1
-    expect frames_for("0\n3\n 2 \r\nQuit\n") == 6
-    expect frames_for("end\n") == 2
-    expect run_command(small, input: "5\ne").stdout.ends_with(last_frame())
-    expect run_command(small, input: "18446744073709551615\nq\n").stdout.ends_with(last_frame())
-  })
+  frame = run(small, input: "r\nr\nq\n").stdout.lines().last_items(frame_lines).join("\n")
+  expect frame.contains("mint") and not frame.contains("violet")
+  expect frame.contains("OOOOOO")
 }
 
-test "r plays until one more seam has been sewn" with scenarios {
+test "a line that isn't a command is reported, and changes nothing" {
   set_time_limit(120s)
-  with_tool(() => {
-    frame = run_command(small, input: "r\nr\nq\n").stdout.lines().last_items(frame_lines).join("\n")
-    expect frame.contains("mint") and not frame.contains("violet")
-    expect frame.contains("OOOOOO")
-  })
-}
-
-test "a line that isn't a command is reported, and changes nothing" with scenarios {
-  set_time_limit(120s)
-  with_tool(() => {
-    expect run_command(small, input: concat(["melt\n-1\n", [0xff], "\nq\n"])) == CommandResult {
-      stdout: run_command(small, input: "q\n").stdout,
-      stderr: "That isn't one of the commands.\n".repeat(3),
-    }
-  })
+  expect run(small, input: concat(["melt\n-1\n", [0xff], "\nq\n"])) == CommandResult {
+    stdout: run(small, input: "q\n").stdout,
+    stderr: "That isn't one of the commands.\n".repeat(3),
+  }
 }
 
 fn fault_in(seed: Int, size: Int) -> Text? {
-  printed.fault(size, run_command("--seed {seed} --size {size}").stdout)
+  printed.fault(size, run("--seed {seed} --size {size}").stdout)
 }
 
-test "no stitch comes away from the berg as it turns" with scenarios {
+test "no stitch comes away from the berg as it turns" {
   set_time_limit(240s)
   (seed, size) = each((6, 26), (74, 34))
-  with_tool(() => expect fault_in(seed, size) == none)
+  expect fault_in(seed, size) == none
 }
 
-test "no hole opens in the berg as it turns" with scenarios {
+test "no hole opens in the berg as it turns" {
   set_time_limit(240s)
-  with_tool(() => expect fault_in(1, 34) == none)
+  expect fault_in(1, 34) == none
 }
 
-test "no stitch melts that's open only to the sky" with scenarios {
+test "no stitch melts that's open only to the sky" {
   set_time_limit(240s)
-  with_tool(() => expect fault_in(17, 21) == none)
+  expect fault_in(17, 21) == none
 }
 
 // Four of this one's 37 threads once ended up behind the berg.
-test "the last frame shows every freed thread, in its seam's color" with scenarios {
+test "the last frame shows every freed thread, in its seam's color" {
   set_time_limit(240s)
-  with_tool(() => {
-    sampler = "--seed 4005368139 --size 21"
-    last = run_command("{sampler} --last --color").stdout
-    expect printed.fault_with_colors(21, run_command(sampler).stdout, last) == none
-  })
+  sampler = "--seed 4005368139 --size 21"
+  last = run("{sampler} --last --color").stdout
+  expect printed.fault_with_colors(21, run(sampler).stdout, last) == none
 }
 
 // This one's rose seam was once sewn over 7 of the violet seam's 11 stitches.
-test "most of an old seam still shows when the last one has been sewn" with scenarios {
+test "most of an old seam still shows when the last one has been sewn" {
   set_time_limit(240s)
-  with_tool(() => {
-    all = frames.read_all(21, run_command("--seed 118 --size 21").stdout)
-    unsewn = all.first_where(frame => frame.seams.size == 6) else never
-    sewn = all.last() else never
-    for seam in 0..5 { expect 2 * sewn.seams[seam] >= unsewn.seams[seam] }
-  })
+  all = frames.read_all(21, run("--seed 118 --size 21").stdout)
+  unsewn = all.first_where(frame => frame.seams.size == 6) else never
+  sewn = all.last() else never
+  for seam in 0..5 { expect 2 * sewn.seams[seam] >= unsewn.seams[seam] }
 }
 
 const watched = "--seed 1 --size 26"
 
 // The frames that a pipe gets of that sampler.
 fn piped_frames(input: Str) -> List<Rows> {
-  rows_of(run_command(watched, input: input).stdout).chunks(28).map(frame => copy frame)
+  rows_of(run(watched, input: input).stdout).chunks(28).map(frame => copy frame)
 }
 
 // It has played for just over a second, and frame 12 is showing.
-fn playing() -> Viewer {
+fn while_playing(scene: fn(edit Viewer)) {
   sim.set_max_delay(0ms)  // These tests count frames by the clock.
-  var user = Viewer(watched, 80, 30)
-  user.type_line("")
-  user.watch(1040ms)
-  user
+  at_terminal(watched, 80, 30, (edit user) => {
+    user.type_line("")
+    user.watch(1040ms)
+    scene(edit user)
+  })
 }
 
-test "q during play quits, and leaves the frame that was showing" with scenarios {
+test "q during play quits, and leaves the frame that was showing" {
   set_time_limit(120s)
-  with_tool(() => {
-    var user = playing()
+  while_playing((edit user) => {
     showing = user.window()
     user.type_line("q")
     expect user.process.exit_code() == 0
@@ -206,11 +175,10 @@ test "q during play quits, and leaves the frame that was showing" with scenarios
   })
 }
 
-test "q is heard at the highest speed" with scenarios {
+test "q is heard at the highest speed" {
   set_time_limit(120s)
   sim.set_max_delay(0ms)  // Otherwise every simulated read takes longer than a frame.
-  with_tool(() => {
-    var user = Viewer("{small} --speed 1000", 80, 30)
+  at_terminal("{small} --speed 1000", 80, 30, (edit user) => {
     user.type_line("")
     user.watch(100ms)
     user.type_line("q")
@@ -219,11 +187,10 @@ test "q is heard at the highest speed" with scenarios {
   })
 }
 
-test "Enter during play pauses, and a number plays on from there" with scenarios {
+test "Enter during play pauses, and a number plays on from there" {
   set_time_limit(120s)
-  with_tool(() => {
-    all = piped_frames("15\nq\n")
-    var user = playing()
+  all = piped_frames("15\nq\n")
+  while_playing((edit user) => {
     user.type_line("")
     user.watch(5s)
     expect user.window() == captioned(all[12], prompt)
@@ -234,11 +201,10 @@ test "Enter during play pauses, and a number plays on from there" with scenarios
   })
 }
 
-test "a mistyped line during play is reported, and play goes on to the last frame" with scenarios {
+test "a mistyped line during play is reported, and play goes on to the last frame" {
   set_time_limit(240s)
-  with_tool(() => {
-    all = piped_frames("")
-    var user = playing()
+  all = piped_frames("")
+  while_playing((edit user) => {
     user.type_line("mend")
     user.watch(500ms)
     expect user.window() == captioned(all[18], complaint)
@@ -253,11 +219,10 @@ test "a mistyped line during play is reported, and play goes on to the last fram
 
 const enlarge = "Enlarge the window to 64 columns and 29 rows."
 
-test "a shrunken window gets a message, and play goes on from there once it grows" with scenarios {
+test "a shrunken window gets a message, and play goes on from there once it grows" {
   set_time_limit(120s)
-  with_tool(() => {
-    all = piped_frames("60\nq\n")
-    var user = playing()
+  all = piped_frames("60\nq\n")
+  while_playing((edit user) => {
     for (columns, rows) in [(63, 29), (64, 28)] {
       drawn = user.seen.size
       user.resize(columns, rows)
@@ -273,10 +238,9 @@ test "a shrunken window gets a message, and play goes on from there once it grow
   })
 }
 
-test "in a shrunken window the last frame waits, even after e" with scenarios {
+test "in a shrunken window the last frame waits, even after e" {
   set_time_limit(120s)
-  with_tool(() => {
-    var user = playing()
+  while_playing((edit user) => {
     user.resize(50, 24)
     user.type_line("e")
     user.watch(10s)
@@ -288,10 +252,9 @@ test "in a shrunken window the last frame waits, even after e" with scenarios {
   })
 }
 
-test "in a shrunken window q quits, and --last doesn't wait" with scenarios {
+test "in a shrunken window q quits, and --last doesn't wait" {
   set_time_limit(120s)
-  with_tool(() => {
-    var user = playing()
+  while_playing((edit user) => {
     user.resize(50, 24)
     user.watch(1s)
     user.type_line("q")
@@ -310,13 +273,11 @@ fn shows_whole_frame(user: Viewer) -> Bool {
     and window == user.seen.last()
 }
 
-test "a taller window keeps the lines from before the run, at the prompt and during play"
-    with scenarios {
+test "a taller window keeps the lines from before the run, at the prompt and during play" {
   set_time_limit(240s)
   is_playing = each(false, true)
-  with_tool(() => {
-    for sizes in [[(80, 60), (80, 24), (80, 60)][..], [(50, 15), (80, 60)][..]] {
-      var user = Viewer("--seed 1", 80, 24)
+  for sizes in [[(80, 60), (80, 24), (80, 60)][..], [(50, 15), (80, 60)][..]] {
+    at_terminal("--seed 1", 80, 24, (edit user) => {
       if is_playing { user.type_line("") }
       for (columns, rows) in sizes {
         user.resize(columns, rows)
@@ -326,19 +287,17 @@ test "a taller window keeps the lines from before the run, at the prompt and dur
 
       user.type_line("q")
       expect user.process.wait_for_exit(1s) == 0 and user.lost_line() == none
-    }
-  })
+    })
+  }
 }
 
-test "after Ctrl-Z and fg the frame is whole again, and the lines between them are kept"
-    with scenarios {
+test "after Ctrl-Z and fg the frame is whole again, and the lines between them are kept" {
   set_time_limit(240s)
 
   // Otherwise the stop can come between the last look at the signals and the write that follows.
   sim.set_max_delay(0ms)
   is_playing = each(false, true)
-  with_tool(() => {
-    var user = Viewer("--seed 1", 80, 24)
+  at_terminal("--seed 1", 80, 24, (edit user) => {
     if is_playing { user.type_line("") }
     user.watch(1s)
     user.suspend(["201", "202", "203", "204", "205"])
@@ -350,67 +309,51 @@ test "after Ctrl-Z and fg the frame is whole again, and the lines between them a
   })
 }
 
-test "a rest is the last frame that's captioned so for its seam, and rest 6 is the last of all"
-    with scenarios {
+test "a rest is the last frame that's captioned so for its seam, and rest 6 is the last of all" {
   set_time_limit(240s)
-  with_tool(() => {
-    all = run_command(small).stdout
-      .lines()
-      .chunks(frame_lines)
-      .map(lines => lines.join("\n") + "\n")
-    for at, thread in ["poppy", "gold", "mint", "violet", "flame"] {
-      first = all.find_where(frame => frame.contains(thread)) else never
-      length = all[first..].find_where(frame => not frame.contains("It rests")) else never
-      expect run_command("{small} --rest {at + 1}", input: "q\n")
-        == CommandResult { stdout: all[first + length - 1] }
-    }
+  all = run(small).stdout.lines().chunks(frame_lines).map(lines => lines.join("\n") + "\n")
+  for at, thread in ["poppy", "gold", "mint", "violet", "flame"] {
+    first = all.find_where(frame => frame.contains(thread)) else never
+    length = all[first..].find_where(frame => not frame.contains("It rests")) else never
+    expect run("{small} --rest {at + 1}", input: "q\n")
+      == CommandResult { stdout: all[first + length - 1] }
+  }
 
-    expect run_command("{small} --rest 6").stdout == all.last()
-  })
+  expect run("{small} --rest 6").stdout == all.last()
 }
 
-test "a rest doesn't wait for room or for a command" with scenarios {
+test "a rest doesn't wait for room or for a command" {
   set_time_limit(120s)
-  with_tool(() => {
-    user = Viewer("{small} --rest 2", 50, 10)
+  at_terminal("{small} --rest 2", 50, 10, (edit user) => {
     expect user.process.exit_code() == 0
     expect user.window().last() == "It rests, and the sea sews a seam."
   })
 }
 
-test "there are only six rests, and --last can't be given with one" with scenarios {
-  with_tool(() => {
-    for wrong in ["0", "7", "-1", "two", "1.5", "3 --last", "6 --last"] {
-      result = run_command("--seed 7 --size 26 --rest {wrong}")
-      expect result.exit_code == 2 and result.stdout == "" and result.stderr.contains("--rest")
-    }
-  })
+test "there are only six rests, and --last can't be given with one" {
+  for wrong in ["0", "7", "-1", "two", "1.5", "3 --last", "6 --last"] {
+    result = run("--seed 7 --size 26 --rest {wrong}")
+    expect result.exit_code == 2 and result.stdout == "" and result.stderr.contains("--rest")
+  }
 }
 
-test "a chart has the stitches of the frame that it's printed in place of" with scenarios {
+test "a chart has the stitches of the frame that it's printed in place of" {
   set_time_limit(240s)
   choice = each("--rest 4", "--last")
-  with_tool(() => {
-    frame = frames.read_all(21, run_command("{small} {choice}").stdout)[0]
-    expect wrong_chart(frame, run_command("{small} {choice} --chart").stdout) == none
-  })
+  frame = frames.read_all(21, run("{small} {choice}").stdout)[0]
+  expect wrong_chart(frame, run("{small} {choice} --chart").stdout) == none
 }
 
-test "a chart on a terminal is plain, and doesn't wait for room or for a command" with scenarios {
+test "a chart on a terminal is plain, and doesn't wait for room or for a command" {
   set_time_limit(120s)
-  with_tool(() => {
-    user = Viewer("{small} --chart --color", 20, 5)
+  at_terminal("{small} --chart --color", 20, 5, (edit user) => {
     expect user.process.exit_code() == 0
     expect rows_of(user.process.terminal_output())
       == rows_of(run_command("{small} --rest 6 --chart").stdout)
   })
 }
 
-fn saved(name: Str) -> List<u8> { read_file_bytes(name) else panic("no picture was saved") }
-
-fn files() -> List<Text> { main_host().edit_disk(disk => disk.files.keys()) }
-
-test "with a picture, a run prints the same, and saves the frame that it ended on" with scenarios {
+test "with a picture, a run prints the same, and saves the frame that it ended on" {
   set_time_limit(240s)
   (options, input) = each(("--last", ""), ("--rest 2", ""), ("", "20\nq\n"), ("", "e\n"))
   with_tool(() => {
@@ -422,7 +365,7 @@ test "with a picture, a run prints the same, and saves the frame that it ended o
   })
 }
 
-test "a picture that can't be made is reported before the first frame" with scenarios {
+test "a picture that can't be made is reported before the first frame" {
   with_tool(() => {
     write_file("taken.png", "mine")
     for name in ["taken.png", "missing/berg.png", "taken.png/berg.png"] {
@@ -434,7 +377,7 @@ test "a picture that can't be made is reported before the first frame" with scen
   })
 }
 
-test "no picture is left by a refusal, by Ctrl-C or by a reader that goes away" with scenarios {
+test "no picture is left by a refusal, by Ctrl-C or by a reader that goes away" {
   set_time_limit(120s)
   with_tool(() => {
     expect run_command("--rest 7 --picture berg.png").exit_code == 2
@@ -461,14 +404,13 @@ fn save_argument() -> u8 {
   0
 }
 
-test "of two runs that save under one name at once, one is saved and one is told" with scenarios {
+test "of two runs that save under one name at once, one is saved and one is told" {
   scenarios.run(save_argument, autostart: false, () => {
     scenarios.check_concurrent("first", each("first", "second"))
   })
 }
 
-test "whenever Ctrl-C comes, a run ends with 0 and the whole picture, or leaves nothing"
-    with scenarios {
+test "whenever Ctrl-C comes, a run ends with 0 and the whole picture, or leaves nothing" {
   delay = 500us * each(0..40)
   scenarios.run(save_argument, autostart: false, () => {
     process = start_command("whole")
@@ -480,10 +422,9 @@ test "whenever Ctrl-C comes, a run ends with 0 and the whole picture, or leaves 
   })
 }
 
-test "after q while waiting for room, the picture is of the frame that last showed" with scenarios {
+test "after q while waiting for room, the picture is of the frame that last showed" {
   set_time_limit(120s)
-  with_tool(() => {
-    var user = Viewer("{small} --picture berg.png", 80, 30)
+  at_terminal("{small} --picture berg.png", 80, 30, (edit user) => {
     user.type_line("20")
     user.watch(5s)
 
@@ -500,11 +441,11 @@ test "after q while waiting for room, the picture is of the frame that last show
   })
 }
 
-test "a save that fails is reported under the whole frame, and leaves nothing" with scenarios {
+test "a save that fails is reported under the whole frame, and leaves nothing" {
   set_time_limit(240s)
   (rows, is_taken) = each((24, true), (30, false))
-  with_tool(() => {
-    var user = Viewer("{small} --picture berg.png", 80, rows)
+  last = last_frame()
+  at_terminal("{small} --picture berg.png", 80, rows, (edit user) => {
     if is_taken {
       write_file("berg.png", "mine")
     } else {
@@ -515,14 +456,12 @@ test "a save that fails is reported under the whole frame, and leaves nothing" w
     user.watch(1s)
     reason = if is_taken { "it already exists" } else { "the disk is full" }
     expect user.process.exit_code() == 1
-    expect user.window()
-      == rows_of("{last_frame()}iceberg: \"berg.png\": {reason} (No. 1, size 21)")
+    expect user.window() == rows_of("{last}iceberg: \"berg.png\": {reason} (No. 1, size 21)")
     expect files().map(name => read_file(name)) == if is_taken { [some("mine")] } else { [] }
   })
 }
 
-test "a report that's too long for one row still gives the sampler's number and size"
-    with scenarios {
+test "a report that's too long for one row still gives the sampler's number and size" {
   set_time_limit(120s)
   with_tool(() => {
     name = "Pictures/presents/iceberg-sampler-for-ann-and-bo-2027.png"
@@ -556,7 +495,7 @@ fn spoil_save(process: HostProcess, name: Str) -> Text {
 }
 
 // With a name of 7 bytes, the report just fills a row of 54 columns.
-test "a failed save is reported in full, and hides no frame unless it wraps" with scenarios {
+test "a failed save is reported in full, and hides no frame unless it wraps" {
   set_time_limit(240s)
   (length, columns, rows) =
     each((7, 54, 24), (8, 54, 24), (7, 54, 25), (8, 54, 25), (300, 80, 30), (1500, 80, 24))
@@ -569,7 +508,7 @@ test "a failed save is reported in full, and hides no frame unless it wraps" wit
     user.type_line("e")
     user.watch(1s)
     expect user.process.exit_code() == 1 and user.lost_line() == none
-    report_rows = report.bytes.chunks(columns).map(row => row.trim_end().utf8_lossy())
+    report_rows = wrapped(report, columns)
     expect user.window().last_items(report_rows.size) == report_rows
     if report.size <= columns {
       expect user.window() == (user.seen.last() else never) + [report]
@@ -577,7 +516,7 @@ test "a failed save is reported in full, and hides no frame unless it wraps" wit
   })
 }
 
-test "a failed save is reported in full to a file or a pipe" with scenarios {
+test "a failed save is reported in full to a file or a pipe" {
   set_time_limit(120s)
   name = name_of_length(each(5, 1500))
   with_tool(() => {
@@ -599,26 +538,23 @@ fn signed_last_frame() -> Text {
   lines.join("\n") + "\n"
 }
 
-test "a name is all that signing adds, and only to the last frame" with scenarios {
+test "a name is all that signing adds, and only to the last frame" {
   set_time_limit(240s)
-  with_tool(() => {
-    earlier = run_command(small).stdout.strip_suffix(last_frame()) else never
-    expect run_command("{small} {long_name}")
-      == CommandResult { stdout: earlier + signed_last_frame() }
-  })
+  earlier = run(small).stdout.strip_suffix(last_frame()) else never
+  expect run("{small} {long_name}") == CommandResult { stdout: earlier + signed_last_frame() }
 }
 
-test "a terminal keeps the name in its last frame" with scenarios {
+test "a terminal keeps the name in its last frame" {
   set_time_limit(120s)
-  with_tool(() => {
-    var user = Viewer("{small} {long_name}", 54, 24)
+  signed = signed_last_frame()
+  at_terminal("{small} {long_name}", 54, 24, (edit user) => {
     user.type_line("e")
     user.watch(1s)
-    expect user.process.exit_code() == 0 and user.window() == rows_of(signed_last_frame())
+    expect user.process.exit_code() == 0 and user.window() == rows_of(signed)
   })
 }
 
-test "a picture has the name only if its frame has" with scenarios {
+test "a picture has the name only if its frame has" {
   set_time_limit(240s)
   with_tool(() => {
     last = run_command("{small} {long_name} --color --picture last.png", input: "e\n").stdout

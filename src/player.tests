@@ -3,7 +3,7 @@ import random
 import sim
 import unix
 import server/scenarios
-import /test/viewer { Rows, Viewer, captioned, complaint, film, prompt, rows_of }
+import /test/viewer { Rows, Viewer, captioned, complaint, film, prompt, rows_of, wrapped }
 import ./hoop { Hoop }
 import ./picture
 
@@ -69,10 +69,6 @@ type Model {
 fn Model.has_room(self) -> Bool { roomy.has(@size) }
 fn Model.is_playing(self) -> Bool { @has_room() and not @has_exited() and @sampler.frame < @stop }
 fn Model.has_exited(self) -> Bool { @has_quit or @sampler.is_finished() }
-
-fn wrapped(line: Str, columns: Int) -> Rows {
-  line.bytes.chunks(columns).map(row => row.trim_end().utf8_lossy())
-}
 
 fn Model.window(self, is_complaining: Bool = false) -> Rows {
   if not @has_room() {

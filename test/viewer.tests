@@ -16,6 +16,11 @@ pub type Rows = List<Text>
 
 pub fn rows_of(text: Str) -> Rows { text.trim_end().lines().map(line => "{line.trim_end()}") }
 
+// The rows that a line takes in a window.
+pub fn wrapped(line: Str, columns: Int) -> Rows {
+  line.bytes.chunks(columns).map(row => row.trim_end().utf8_lossy())
+}
+
 // A frame without its caption.
 pub fn picture_of(frame: Rows) -> Rows { frame[..frame.size - 1] }
 
