@@ -12,14 +12,18 @@ import ./printed
 // Each size, and how many numbers are drawn for it. Small hoops are the quickest to plan.
 const draws = [(21, 16), (22, 6), (24, 4), (27, 4), (31, 2), (34, 2), (41, 1), (50, 1)]
 
-// This one's fourth seam once went from 26 stitches to 14 as it turned.
-const ragged_seam = (50, 1012870687)
-
 // This one's last seam was once sewn over 8 of another's 14 stitches.
 const covered_seam = (34, 48)
 
-// Each of these once melted a stitch that the water didn't touch.
-const dry_stitches: List<(Int, Int)> = [(21, 17), (21, 72), (26, 7), (34, 8)]
+// Each of these once melted a stitch that the water didn't touch, and is now another sampler.
+const dry_stitches: List<(Int, Int)> = [
+  (21, 17),
+  (21, 72),
+  (26, 7),
+  (34, 8),
+  (34, 74),
+  (50, 1012870687),
+]
 
 // The largest of these needs two searches, perhaps in a slow build that shares the machine.
 const patience = 360s
@@ -52,7 +56,7 @@ fn wrong_rest(program: Path, size: Int, seed: Int, output: Str) -> Text? {
 
 fn main() -> u8 {
   times = if Env.args() is [word] { word.to_int() else panic("not a number") } else { 1 }
-  var rng = random.new(1), samplers: List<(Int, Int)> = [ragged_seam, covered_seam] + dry_stitches
+  var rng = random.new(1), samplers: List<(Int, Int)> = [covered_seam] + dry_stitches
   for (size, count) in draws {
     for _ in 0..count * times { samplers.push_unique((size, rng.below(1 << 32))) }
   }

@@ -1,4 +1,4 @@
-// Samplers that once showed something wrong, read back from their printed frames.
+// Samplers that would look wrong without one of the planner's checks, read back from their frames.
 import server/scenarios
 import /test/frames
 import /test/printed
@@ -10,15 +10,18 @@ fn fault_in(seed: Int, size: Int) -> Text? {
   printed.fault(size, run("--seed {seed} --size {size}").stdout)
 }
 
+// Each of these tears if the planner stops asking is_solid.
 test "no stitch comes away from the berg as it turns" {
   set_time_limit(240s)
-  (seed, size) = each((6, 26), (74, 34))
+  (seed, size) = each((6, 26), (9, 21))
   expect fault_in(seed, size) == none
 }
 
+// Without is_solid, the first thing to go wrong with No. 8 is a hole.
 test "no hole opens in the berg as it turns" {
   set_time_limit(240s)
-  expect fault_in(1, 34) == none
+  (seed, size) = each((1, 34), (8, 21))
+  expect fault_in(seed, size) == none
 }
 
 test "no stitch melts that's open only to the sky" {
