@@ -1,11 +1,10 @@
 // Signs samplers of many numbers and sizes with the built program, and compares each last frame
 // with the unsigned one. An argument makes it sign that many times as many.
-import cores
-import exec
 import io
 import random
 import ./frames { read_colors }
 import ./pictures { wrong_picture }
+import ./survey
 
 // Each size, and how many numbers are drawn for it. The waves crowd the small hoops most.
 const draws = [(21, 8), (22, 2), (23, 2), (24, 2), (26, 2), (33, 1)]
@@ -21,6 +20,8 @@ const crowded: List<(Int, Int, Text)> = [
 const largest: (Int, Int, Text) = (50, 4294967295, "WWWWWWWWWWWWWWWWWW")
 
 const characters = "ABCDEFGHIJKLMNOPQRSTUVWXYZ0123456789.,'-&"
+
+const patience = 120s
 
 type Cells = List<List<Char>>
 
@@ -45,16 +46,16 @@ fn signed_by_hand(size: Int, take cells: Cells, name: Str) -> Cells? {
 }
 
 fn report(size: Int, seed: Int, name: Str) -> Text? {
-  program = Env.get("PROGRAM") else panic("stet test --scripts names the program")
-  number = 100 * seed + size
-  unsigned = exec.output("{program} --seed {seed} --size {size} --last --color", timeout: 120s)
-  text = exec.any_argument(name)
-  signed = exec.output(
-    "{program} --seed {seed} --size {size} --last --color --name={text} --picture signed-{number}",
-    timeout: 120s,
+  picture = "signed-{100 * seed + size}"
+  unsigned = survey.output(size, seed, ["--last", "--color"], patience)
+  signed = survey.output(
+    size,
+    seed,
+    ["--last", "--color", "--name={name}", "--picture", picture],
+    patience,
   )
   fault = if signed_by_hand(size, cells_of(unsigned), name) == cells_of(signed) {
-    try wrong_picture(size, signed.lines(), io.read("./signed-{number}"))
+    try wrong_picture(size, signed.lines(), io.read("./{picture}"))
   } else {
     "the frame is\n{signed}"
   }
@@ -67,16 +68,10 @@ fn any_name(edit rng: random.Rng) -> Text {
 }
 
 fn main() -> u8 {
-  times = if Env.args() is [word] { word.to_int() else panic("not a number") } else { 1 }
   var rng = random.new(2), samplers = crowded + [largest]
-  for (size, count) in draws {
-    for _ in 0..count * times {
-      samplers.push((size, rng.below(1 << 32), any_name(edit rng)))
-    }
+  for size in survey.sizes(draws) {
+    samplers.push((size, rng.below(1 << 32), any_name(edit rng)))
   }
 
-  faults =
-    cores.map(samplers, ((size, seed, name)) => report(size, seed, name)).filter_map(fault => fault)
-  for fault in faults { Console.print(fault) }
-  if faults.is_empty() { 0 } else { 1 }
+  survey.judge(samplers, ((size, seed, name)) => report(size, seed, name))
 }
