@@ -1,6 +1,6 @@
 // Writes the berg out as a counted chart, for someone to stitch.
+import ./dyes { Floss }
 import ./ice { Spot }
-import ./picture { Floss }
 import ./pose { surface_row }
 import ./sampler { Rest, Sampler }
 import ./stitching { Stitch, Yarn }

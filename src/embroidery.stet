@@ -3,11 +3,12 @@ import math { pi }
 import vectors { vec2, vec3 }
 import extra/tui { Color }
 import ./canvas { Canvas, Paint, Point, black, coverage }
-import ./hoop { Hoop }
+import ./dyes { Floss, ice_style }
+import ./hoop { Hoop, title_rows }
 import ./ice { Spot }
 import ./lettering
+import ./marks { Mark, needle_cell }
 import ./needlework { brass_piece, needle, ring, strand, weave }
-import ./picture { Floss, Mark, ice_style, needle_cell, title_rows }
 import ./pose { surface_row }
 import ./sampler { Sampler }
 import ./sea { Cell }
@@ -43,7 +44,7 @@ pub fn paint(sampler: Sampler, signature: Signature? = none) -> Canvas {
   paint_hoop(edit canvas, sampler.hoop)
   if needle_cell(sampler) is some(cell) {
     floss = Floss.all[sampler.berg.seams.size - 1]
-    needle(edit canvas, middle_of_cell(cell) + vec2(-4.0, 4.0), paint_of(picture.color(floss.dye)))
+    needle(edit canvas, middle_of_cell(cell) + vec2(-4.0, 4.0), paint_of(dyes.color(floss.dye)))
   }
 
   sew_title(edit canvas, sampler)
@@ -110,7 +111,7 @@ fn counted_cloth(at: Point, dye: Paint) -> Paint {
 }
 
 fn marks_showing(sampler: Sampler) -> Map<Cell, Mark> {
-  var showing = Map.of(picture.marks(sampler, is_chart: false), mark => (mark.cell, mark))
+  var showing = Map.of(marks.on_cloth(sampler, has_few_colors: false), mark => (mark.cell, mark))
   for place in sampler.berg.squares() {
     (column, row) = sampler.hoop.cell_of(place)
     for half in 0..2 { _ = showing.swap_remove((column + half, row)) }
@@ -157,7 +158,7 @@ fn sew_curve(edit canvas: Canvas, middle: Point, reach: Point, bends: F64, dye: 
 
 fn dye_of(sampler: Sampler, place: Spot, stitch: Stitch) -> Paint {
   paint_of(match stitch.yarn {
-    :seam(seam) => picture.color(Floss.all[seam].dye)
+    :seam(seam) => dyes.color(Floss.all[seam].dye)
     :white | :blue => ice_style(sampler, stitch.spot, place).color
   })
 }
@@ -191,7 +192,7 @@ fn paint_hoop(edit canvas: Canvas, hoop: Hoop) {
 }
 
 fn sew_name(edit canvas: Canvas, signature: Signature) {
-  dye = paint_of(picture.color(picture.starlight))
+  dye = paint_of(dyes.color(dyes.starlight))
   for at, character in signature.name.char_list() {
     middle = middle_of_cell((signature.column + at, signature.row))
     lettering.sew_small(edit canvas, character, middle, dye)
@@ -199,7 +200,7 @@ fn sew_name(edit canvas: Canvas, signature: Signature) {
 }
 
 fn sew_title(edit canvas: Canvas, sampler: Sampler) {
-  (name, number) = picture.title(sampler)
+  (name, number) = sampler.title()
   bottom = center(sampler.hoop) + vec2(0.0, outer_radius(sampler.hoop))
   lettering.sew(edit canvas, name, bottom + vec2(0.0, 64.0), 4.8, navy)
   lettering.sew(edit canvas, number, bottom + vec2(0.0, 112.0), 3.2, navy)

@@ -3,11 +3,16 @@ import /test/pixels { Pixels, read_png }
 import ./ice { nearest }
 import ./png
 import ./signature { Name }
+import ./text_frame
 
 fn file_of(sampler: Sampler) -> List<u8> { png.encode(paint(sampler)) }
 
 fn fault_in(sampler: Sampler, file: [u8]) -> Text? {
-  wrong_picture(sampler.hoop.size, picture.lines(sampler, :true_color).map(line => line[..]), file)
+  wrong_picture(
+    sampler.hoop.size,
+    text_frame.lines(sampler, :true_color).map(line => line[..]),
+    file,
+  )
 }
 
 test "in every mood, a picture has just what its printed frame has, in the same colors" {
@@ -96,7 +101,7 @@ test "a name can be read in the last frame's picture, where it's printed, in the
   ] {
     signed = Signature { name: Name(name), column: 12, row }
     file = png.encode(paint(sampler, signed))
-    frame = picture.lines(sampler, :true_color, signed)
+    frame = text_frame.lines(sampler, :true_color, signed)
     expect wrong_picture(21, frame.map(line => line[..]), file) == none
     expect read_back(read_png(file) else never, 12, row, name.size) == name
   }

@@ -9,8 +9,9 @@ pub type HoopSize = Int where 21 <= it <= 50
 
 pub data Hoop { size: HoopSize }
 
-// The frame's first row is above the hoop, and holds its clasp.
-const top_row = 1
+// A frame has this many rows above the hoop, for the title and the clasp.
+pub const title_rows = 1
+
 const rim = 0.9  // The width of the wood, in squares.
 
 const sky = Color.rgb(48, 58, 96)
@@ -25,7 +26,9 @@ fn Hoop.inner_radius(self) -> F64 { F64(@size) / 2.0 - rim }
 pub fn Hoop.berg_radius(self) -> F64 { 0.83 * @inner_radius() }
 
 // The row just under the sea's surface, which is placed so that the berg's center is at the hoop's.
-fn Hoop.first_sea_row(self) -> Int { top_row + nearest(F64(@size) / 2.0 - 0.58 * @berg_radius()) }
+fn Hoop.first_sea_row(self) -> Int {
+  title_rows + nearest(F64(@size) / 2.0 - 0.58 * @berg_radius())
+}
 
 // The column and row of a square's left half.
 pub fn Hoop.cell_of(self, square: Spot) -> (Int, Int) {
@@ -49,13 +52,13 @@ pub fn Hoop.cloth_color(self, row: Int) -> Color {
 // How far the upper (0) or lower (1) half of a cell is from the hoop's center, in squares.
 fn Hoop.distance(self, column: Int, row: Int, half: Int) -> F64 {
   across = F64(column - @size) + 0.5
-  down = F64(2 * (row - top_row) + half - @size) + 0.5
+  down = F64(2 * (row - title_rows) + half - @size) + 0.5
   (across * across + down * down).sqrt() / 2.0
 }
 
 // Draws the wood in half blocks, which make a rounder ring than whole cells would.
 pub fn Hoop.draw(self, edit frame: Frame) {
-  for row in top_row..top_row + @size {
+  for row in title_rows..title_rows + @size {
     for column in 0..2 * @size {
       wood = if column + 2 * row < 2 * @size + 8 { lit_wood } else { shaded_wood }
       distances = [@distance(column, row, 0), @distance(column, row, 1)]
@@ -66,7 +69,7 @@ pub fn Hoop.draw(self, edit frame: Frame) {
     }
   }
 
-  frame.put(@size - 4, top_row - 1, "╾─█══█─┨", Style { color: brass })
+  frame.put(@size - 4, title_rows - 1, "╾─█══█─┨", Style { color: brass })
 }
 
 table block(upper: Bool, lower: Bool) -> Str {

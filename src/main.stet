@@ -5,12 +5,12 @@ import ./chart
 import ./embroidery
 import ./hoop { Hoop, HoopSize }
 import ./keepsake
-import ./picture
 import ./player
 import ./png
 import ./sampler { Rest, Sampler }
 import ./screen { Screen }
 import ./signature { Signature, name_rule, read_name }
+import ./text_frame
 
 type Speed = Int where 1 <= it <= 1000
 
@@ -45,7 +45,7 @@ fn Options.chosen_rest(self) -> Rest? {
 const usual_size = 34
 
 // Every frame goes by way of `show`, whose claim keeps it out of a window that's too small.
-claim never uses picture.lines except [Screen.show]
+claim never uses text_frame.lines except [Screen.show]
 
 // Only `save_new` can leave a file, and it never replaces one. The other save is just a trial.
 claim never uses files except [files.read, io.save_with, io.save_new]
@@ -126,7 +126,7 @@ fn keep_picture(path: Path, sampler: Sampler, signed: Signature?) -> u8 {
 
   keepsake.save(path, png.encode(embroidery.paint(sampler, signed))) catch e {
     // The report may scroll the title away, so it gives what's needed to try again.
-    (_, number) = picture.title(sampler)
+    (_, number) = sampler.title()
     report = "iceberg: {quoted_in_full(e.path)}: {e.reason} ({number})"
     screen.report_under_frame(sampler.hoop.size, report)
     return 1

@@ -5,7 +5,7 @@ import unix
 import server/scenarios
 import /test/viewer { Rows, Viewer, captioned, complaint, film, prompt, rows_of, wrapped }
 import ./hoop { Hoop }
-import ./picture
+import ./text_frame
 
 // The frames are slow, so that a viewer can act, and see what comes of it, between two of them.
 const frame_time = 2s
@@ -83,10 +83,10 @@ fn Model.window(self, is_complaining: Bool = false) -> Rows {
   } else if @sampler.frame == @stop and not @sampler.is_finished() {
     prompt
   } else {
-    picture.caption(@sampler.mood())
+    text_frame.caption(@sampler.mood())
   }
 
-  rows_of("{picture.lines(@sampler, :plain).join("\n")}\n{caption}")
+  rows_of("{text_frame.lines(@sampler, :plain).join("\n")}\n{caption}")
 }
 
 fn end_of_next_roll(take sampler: Sampler) -> Int {

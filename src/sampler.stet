@@ -65,6 +65,9 @@ pub fn Sampler.new(hoop: Hoop, seed: u32) -> Sampler {
   Sampler { hoop, seed, berg, sea: plan.sea, rehearsal: plan.rehearsal, time_in_air }
 }
 
+// The title's two halves. The second has all that's needed to stitch this sampler again.
+pub fn Sampler.title(self) -> (Text, Text) { ("Iceberg Sampler", "No. {@seed}, size {@hoop.size}") }
+
 fn in_air(berg: Berg) -> List<Spot> {
   pose = berg.pose()
   berg.ice.stitches.keys().filter(stitch => pose.on_cloth(stitch).y >= 0)

@@ -4,17 +4,17 @@ import colors { ColorSupport }
 import io
 import sockets { SignalQueue }
 import unix { SignalKind }
-import ./hoop { HoopSize }
-import ./picture
+import ./hoop { HoopSize, title_rows }
 import ./sampler { Sampler }
 import ./signature { Signature }
+import ./text_frame
 
-// Below the picture are its caption and the line that the cursor waits on.
-const extra_rows = picture.title_rows + 2
+// Below the hoop are its caption and the line that the cursor waits on.
+const extra_rows = title_rows + 2
 
 // The columns and rows that a terminal needs for a hoop.
 pub fn room_needed(size: HoopSize) -> (Int, Int) {
-  (2 * size + picture.key_columns, size + extra_rows)
+  (2 * size + text_frame.key_columns, size + extra_rows)
 }
 
 // The largest hoop that fits on a terminal, if any does.
@@ -24,7 +24,7 @@ pub fn largest_hoop(columns: Int, rows: Int) -> HoopSize? {
       == (result is some(largest) and size <= largest)
   }
 
-  HoopSize.of(min(min((columns - picture.key_columns) / 2, rows - extra_rows), 50))
+  HoopSize.of(min(min((columns - text_frame.key_columns) / 2, rows - extra_rows), 50))
 }
 
 // A terminal's columns and rows.
@@ -131,7 +131,7 @@ pub fn report_under_frame(size: HoopSize, message: Str) {
 // Draws the frame, or in its place asks for a window that would hold it.
 pub fn Screen.show(edit self, sampler: Sampler) {
   // No frame is drawn in place unless the window has just been measured, and wasn't too small.
-  claim before picture.lines(drawn, _, _) {
+  claim before text_frame.lines(drawn, _, _) {
     (columns, rows) = room_needed(drawn.hoop.size)
     not old @is_in_place
       or last Terminal.size(:output) returned :unknown
@@ -150,7 +150,7 @@ pub fn Screen.show(edit self, sampler: Sampler) {
   }
 
   @frame_shown = sampler.frame
-  lines = picture.lines(sampler, @palette, @signature)
+  lines = text_frame.lines(sampler, @palette, @signature)
   caption = @caption(sampler)
   if @is_in_place {
     // Each row is erased from its start, or a terminal that once wrapped it might join it to the
@@ -162,7 +162,7 @@ pub fn Screen.show(edit self, sampler: Sampler) {
   }
 }
 
-// Whether the picture is showing, and not the request for room.
+// Whether the frame is showing, and not the request for room.
 pub fn Screen.has_room(self, sampler: Sampler) -> Bool {
   not is_too_small(@window, sampler.hoop.size)
 }
@@ -183,7 +183,7 @@ fn Screen.ask_for_room(edit self, window: Window, size: HoopSize) {
 
 // The last frame is there to be kept, so it always has its own caption.
 fn Screen.caption(self, sampler: Sampler) -> Text {
-  own = picture.caption(sampler.mood())
+  own = text_frame.caption(sampler.mood())
   if sampler.is_finished() or not @is_in_place { return own }
   @complaint?.message else @choices else own
 }

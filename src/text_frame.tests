@@ -1,4 +1,6 @@
 import ./hoop { Hoop }
+import ./ice { Spot }
+import ./pose { surface_row }
 
 fn played(frames: Int) -> Sampler {
   var sampler = Sampler(Hoop { size: 21 }, 1)
@@ -6,7 +8,7 @@ fn played(frames: Int) -> Sampler {
   sampler
 }
 
-// The plain picture without its title or its key.
+// The plain frame without its title or its key.
 fn cloth(sampler: Sampler) -> List<Text> {
   lines(sampler, :plain)[1..].map(line => line.char_list().first_items(42).map(c => "{c}").join(""))
 }
@@ -162,10 +164,11 @@ test "on any color terminal, a name is in the stars' color, on the same cloth as
   set_time_limit(120s)
   sampler = played(9999)
   signed = signature.plan(sampler, "IDA") else never
+  star = marks.on_cloth(sampler, has_few_colors: false).first_where(mark => mark.figure == :star)
+    else never
   for palette in [ColorSupport.ansi16, ColorSupport.ansi256, ColorSupport.true_color] {
     cells = styles(sampler, palette, signed)
-    ((star_column, star_row), (wave_column, wave_row)) =
-      (star_marks(sampler)[0].cell, sampler.sea.threads[0].cell())
+    ((star_column, star_row), (wave_column, wave_row)) = (star.cell, sampler.sea.threads[0].cell())
     for codes in cells[signed.row][signed.column..signed.column + 3] {
       expect ink(codes) == ink(cells[star_row][star_column])
       expect codes.last_bytes(3) == cells[wave_row][wave_column].last_bytes(3)
