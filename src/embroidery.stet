@@ -28,10 +28,10 @@ const navy: Paint = vec3(34.0, 56.0, 124.0)
 const inner_wood: Paint = vec3(204.0, 164.0, 106.0)
 const outer_wood: Paint = vec3(224.0, 184.0, 122.0)
 
-pub fn paint(sampler: Sampler, signature: Signature? = none) -> Canvas {
+pub fn paint(sampler: Sampler) -> Canvas {
   var canvas = bare_cloth(sampler.hoop)
   var showing = marks_showing(sampler)
-  if signature is some(signed) and sampler.is_finished() {
+  if sampler.signature_showing() is some(signed) {
     showing.retain((cell, _) => not signed.covers(cell))
     sew_name(edit canvas, signed)
   }

@@ -8,11 +8,8 @@ import ./text_frame
 fn file_of(sampler: Sampler) -> List<u8> { png.encode(paint(sampler)) }
 
 fn fault_in(sampler: Sampler, file: [u8]) -> Text? {
-  wrong_picture(
-    sampler.hoop.size,
-    text_frame.lines(sampler, :true_color).map(line => line[..]),
-    file,
-  )
+  frame = text_frame.lines(sampler, :true_color)
+  wrong_picture(sampler.hoop.size, frame.map(line => line[..]), file)
 }
 
 test "in every mood, a picture has just what its printed frame has, in the same colors" {
@@ -99,10 +96,9 @@ test "a name can be read in the last frame's picture, where it's printed, in the
     ("STUVWXYZ0123456789", 18),
     ("O'NEIL-JO,&B 0.", 3),
   ] {
-    signed = Signature { name: Name(name), column: 12, row }
-    file = png.encode(paint(sampler, signed))
-    frame = text_frame.lines(sampler, :true_color, signed)
-    expect wrong_picture(21, frame.map(line => line[..]), file) == none
+    sampler.sign(Signature { name: Name(name), column: 12, row })
+    file = file_of(sampler)
+    expect fault_in(sampler, file) == none
     expect read_back(read_png(file) else never, 12, row, name.size) == name
   }
 }

@@ -9,7 +9,8 @@ import ./player
 import ./png
 import ./sampler { Rest, Sampler }
 import ./screen { Screen }
-import ./signature { Signature, name_rule, read_name }
+import ./signature { name_rule, read_name }
+import ./signing
 import ./text_frame
 
 type Speed = Int where 1 <= it <= 1000
@@ -89,16 +90,16 @@ fn main() -> u8 {
     return io.report(1, "iceberg: no berg would roll five times, so try another --seed")
   }
 
-  signed = if name is some(letters) { signature.plan(sampler, letters) } else { none }
-  if name is not none and signed is none {
-    return io.report(1, "iceberg: the berg leaves no room for that --name, so try a shorter one")
+  if name is some(letters) {
+    signing.sign(edit sampler, letters) catch _ {
+      return io.report(1, "iceberg: the berg leaves no room for that --name, so try a shorter one")
+    }
   }
 
   var output = Screen(
     palette: if options.color { :true_color } else { palette },
     is_in_place: is_in_place,
     frame_time: if Terminal.is_terminal(:output) { 1s / options.speed } else { 0s },
-    signature: signed,
   )
 
   if options.chosen_rest() is some(rest) {
@@ -115,16 +116,16 @@ fn main() -> u8 {
     if options.picture is not none { sampler.skip_to_frame(frame_shown) }
   }
 
-  if options.picture is some(file) { keep_picture(file.path(), sampler, signed) } else { 0 }
+  if options.picture is some(file) { keep_picture(file.path(), sampler) } else { 0 }
 }
 
-fn keep_picture(path: Path, sampler: Sampler, signed: Signature?) -> u8 {
+fn keep_picture(path: Path, sampler: Sampler) -> u8 {
   // A run whose output is lost doesn't end with 0, so it mustn't leave a picture.
   if Stdout.flush() is :failed(reason) {
     return io.report(101, "iceberg: output was lost: {reason}")
   }
 
-  keepsake.save(path, png.encode(embroidery.paint(sampler, signed))) catch e {
+  keepsake.save(path, png.encode(embroidery.paint(sampler))) catch e {
     // The report may scroll the title away, so it gives what's needed to try again.
     (_, number) = sampler.title()
     report = "iceberg: {quoted_in_full(e.path)}: {e.reason} ({number})"

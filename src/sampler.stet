@@ -8,6 +8,7 @@ import ./pose { Pose }
 import ./rehearsal { Rehearsal, is_fit, melts_only_wet, what_comes_next }
 import ./sea { Sea, drift_left }
 import ./seam { on_top }
+import ./signature { Signature }
 
 const ticks_per_frame = 2
 
@@ -39,6 +40,7 @@ pub type Sampler {
   since_seam: Int = 0,
   since_stitch: Int = 0,
   rolling_for: Int = 0,
+  signature: Signature? = none,
 }
   // The berg does just what it did in the rehearsal, so it looks right and floats right.
   claim @hoop == @rehearsal.hoop
@@ -67,6 +69,13 @@ pub fn Sampler.new(hoop: Hoop, seed: u32) -> Sampler {
 
 // The title's two halves. The second has all that's needed to stitch this sampler again.
 pub fn Sampler.title(self) -> (Text, Text) { ("Iceberg Sampler", "No. {@seed}, size {@hoop.size}") }
+
+pub fn Sampler.sign(edit self, take signature: Signature) { @signature = signature }
+
+// The name that shows in this frame. Only the last frame has one.
+pub fn Sampler.signature_showing(self) -> Signature? {
+  if @is_finished() { @signature } else { none }
+}
 
 fn in_air(berg: Berg) -> List<Spot> {
   pose = berg.pose()

@@ -6,7 +6,6 @@ import sockets { SignalQueue }
 import unix { SignalKind }
 import ./hoop { HoopSize, title_rows }
 import ./sampler { Sampler }
-import ./signature { Signature }
 import ./text_frame
 
 // Below the hoop are its caption and the line that the cursor waits on.
@@ -44,7 +43,6 @@ type Complaint { message: Text, until: MonotonicTime }
 
 pub type Screen {
   palette: ColorSupport,
-  signature: Signature?,
   is_in_place: Bool,
   pub readonly frame_time: Duration,
   // The number of the frame that last showed, or of the first if none has.
@@ -62,13 +60,8 @@ pub type Screen {
   signals: read SignalQueue? = none,
 }
 
-pub fn Screen.new(
-  palette: ColorSupport,
-  is_in_place: Bool,
-  frame_time: Duration,
-  signature: Signature? = none,
-) -> Screen {
-  Screen { palette, signature, is_in_place, frame_time }
+pub fn Screen.new(palette: ColorSupport, is_in_place: Bool, frame_time: Duration) -> Screen {
+  Screen { palette, is_in_place, frame_time }
 }
 
 // The signals for a resize, and for the end of a stop by Ctrl-Z.
@@ -131,7 +124,7 @@ pub fn report_under_frame(size: HoopSize, message: Str) {
 // Draws the frame, or in its place asks for a window that would hold it.
 pub fn Screen.show(edit self, sampler: Sampler) {
   // No frame is drawn in place unless the window has just been measured, and wasn't too small.
-  claim before text_frame.lines(drawn, _, _) {
+  claim before text_frame.lines(drawn, _) {
     (columns, rows) = room_needed(drawn.hoop.size)
     not old @is_in_place
       or last Terminal.size(:output) returned :unknown
@@ -150,7 +143,7 @@ pub fn Screen.show(edit self, sampler: Sampler) {
   }
 
   @frame_shown = sampler.frame
-  lines = text_frame.lines(sampler, @palette, @signature)
+  lines = text_frame.lines(sampler, @palette)
   caption = @caption(sampler)
   if @is_in_place {
     // Each row is erased from its start, or a terminal that once wrapped it might join it to the

@@ -5,7 +5,6 @@ import ./dyes { Floss, color, ice_style, shadow, snow, starlight, stitched }
 import ./hoop { title_rows }
 import ./marks
 import ./sampler { Mood, Sampler }
-import ./signature { Signature }
 
 // The key to the seams is on the hoop's right.
 pub const key_columns = 12
@@ -22,13 +21,13 @@ pub table caption(mood: Mood) -> Str {
   :finished => "Every way it has ever floated. Yours to keep."
 }
 
-pub fn lines(sampler: Sampler, palette: ColorSupport, signature: Signature? = none) -> List<Text> {
+pub fn lines(sampler: Sampler, palette: ColorSupport) -> List<Text> {
   size = sampler.hoop.size
   has_few_colors = palette is not (:ansi256 | :true_color)
   var frame = Frame.new((2 * size + key_columns, title_rows + size))
   sampler.hoop.draw(edit frame)
   draw_marks(edit frame, sampler, has_few_colors)
-  if signature is some(signed) and sampler.is_finished() {
+  if sampler.signature_showing() is some(signed) {
     style = Style { color: color(starlight), background: sampler.hoop.cloth_color(signed.row) }
     frame.put(signed.column, signed.row, signed.name, style)
   }

@@ -1,6 +1,7 @@
 import ./hoop { Hoop }
 import ./ice { Spot }
 import ./pose { surface_row }
+import ./signing
 
 fn played(frames: Int) -> Sampler {
   var sampler = Sampler(Hoop { size: 21 }, 1)
@@ -86,8 +87,8 @@ test "once the needle has passed, each stitch is printed with the seam that the 
 }
 
 // The escape codes of each cell's style, row by row.
-fn styles(sampler: Sampler, palette: ColorSupport, signed: Signature? = none) -> List<List<Text>> {
-  lines(sampler, palette, signed).map(line => {
+fn styles(sampler: Sampler, palette: ColorSupport) -> List<List<Text>> {
+  lines(sampler, palette).map(line => {
     var cells = List<Text>()
     for run in line.split_text("\u{1b}[") {
       (codes, marks) = run.cut('m')
@@ -162,12 +163,13 @@ test "on any color terminal, every stitch and thread has cloth behind it" {
 
 test "on any color terminal, a name is in the stars' color, on the same cloth as the waves" {
   set_time_limit(120s)
-  sampler = played(9999)
-  signed = signature.plan(sampler, "IDA") else never
+  var sampler = played(9999)
+  signing.sign(edit sampler, "IDA")
+  signed = sampler.signature_showing() else never
   star = marks.on_cloth(sampler, has_few_colors: false).first_where(mark => mark.figure == :star)
     else never
   for palette in [ColorSupport.ansi16, ColorSupport.ansi256, ColorSupport.true_color] {
-    cells = styles(sampler, palette, signed)
+    cells = styles(sampler, palette)
     ((star_column, star_row), (wave_column, wave_row)) = (star.cell, sampler.sea.threads[0].cell())
     for codes in cells[signed.row][signed.column..signed.column + 3] {
       expect ink(codes) == ink(cells[star_row][star_column])
