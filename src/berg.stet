@@ -2,7 +2,7 @@
 // its own balance can turn it.
 import ./buoyancy { trim }
 import ./ice { Ice, Spot, neighbors }
-import ./pose { Pose, shows_nine_tenths, surface_row }
+import ./pose { Pose, is_underwater, shows_nine_tenths }
 import ./seam { Seam, on_top }
 
 // In each tick, the spin gains this many radians for each radius of arm, and keeps this share of
@@ -139,7 +139,7 @@ pub fn Berg.underside(self) -> List<Spot> {
 }
 
 fn is_within_reach(ice: Ice, pose: Pose, stitch: Spot) -> Bool {
-  ice.is_loose(stitch) and pose.on_cloth(stitch).y <= surface_row
+  ice.is_loose(stitch) and is_underwater(pose.on_cloth(stitch))
 }
 
 // The stitches of the underside that the water touches.
@@ -153,7 +153,7 @@ pub fn Berg.wet_underside(self) -> List<Spot> {
 fn is_wet(square: Spot, covered: Set<Spot>) -> Bool {
   claim if result { has_water_beside(square, covered) }
 
-  neighbors(square).any(other => other.y <= surface_row and not covered.has(other))
+  neighbors(square).any(other => is_underwater(other) and not covered.has(other))
 }
 
 // Whether a stitch is drawn with water at a side or a corner.

@@ -1,6 +1,7 @@
 import math { pi }
 import random
 import ./ice { carve }
+import ./pose { surface_row }
 import ./shapes { drawn }
 
 fn block(width: Size, height: Size) -> Berg {

@@ -1,6 +1,7 @@
 // The colors of the threads, which the text frame, the chart and the picture share.
 import extra/tui { Color, Style }
 import ./ice { Spot, nearest }
+import ./pose { is_underwater }
 import ./sampler { Sampler }
 import ./sea { Thread }
 
@@ -54,7 +55,7 @@ pub fn ice_style(sampler: Sampler, stitch: Spot, square: Spot) -> Style {
   // Each stitch keeps a tone of its own, so that the ice can be seen to turn.
   (x, y) = (stitch.x, stitch.y)
   grain = F64((7 * x * x + 3 * y * y + x * y + y).floor_mod(5)) / 100.0
-  if square.y >= 0 {
+  if not is_underwater(square) {
     paleness = sampler.paleness(stitch)
     return stitched(mix(wet_ice, snow, paleness), 0.55 + 0.2 * paleness + grain)
   }

@@ -9,7 +9,6 @@ import ./ice { Spot }
 import ./lettering
 import ./marks { Mark, needle_cell }
 import ./needlework { brass_piece, needle, ring, strand, weave }
-import ./pose { surface_row }
 import ./sampler { Sampler }
 import ./sea { Cell }
 import ./signature { Signature }
@@ -81,7 +80,7 @@ fn paint_of(color: Color) -> Paint {
 // The cloth and the tablecloth, with the shadows that the wood casts on them.
 fn bare_cloth(hoop: Hoop) -> Canvas {
   across = square * hoop.size
-  (_, surface) = hoop.cell_of(Spot { x: 0, y: surface_row })
+  surface = hoop.first_sea_row()
   (sky, sea) = (paint_of(hoop.cloth_color(surface - 1)), paint_of(hoop.cloth_color(surface)))
 
   // A corner of the squares, where the sky meets the sea.

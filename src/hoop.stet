@@ -25,8 +25,8 @@ fn Hoop.inner_radius(self) -> F64 { F64(@size) / 2.0 - rim }
 // The radius of the largest berg that has room to roll.
 pub fn Hoop.berg_radius(self) -> F64 { 0.83 * @inner_radius() }
 
-// The row just under the sea's surface, which is placed so that the berg's center is at the hoop's.
-fn Hoop.first_sea_row(self) -> Int {
+// The frame's row for the sea's surface. It's placed so that the berg's center is at the hoop's.
+pub fn Hoop.first_sea_row(self) -> Int {
   title_rows + nearest(F64(@size) / 2.0 - 0.58 * @berg_radius())
 }
 

@@ -47,7 +47,7 @@ fn star_marks(sampler: Sampler) -> List<Mark> {
 const drifting: [Figure; 4] = [:bent_left, :twisted, :bent_right, :twisted]
 
 fn sea_marks(sampler: Sampler, has_few_colors: Bool) -> List<Mark> {
-  (_, surface) = sampler.hoop.cell_of(Spot { x: 0, y: surface_row })
+  surface = sampler.hoop.first_sea_row()
   swell = sampler.frame / 5
   var water = List<Mark>()
   for column in 0..2 * sampler.hoop.size {

@@ -6,6 +6,7 @@ import ./berg { Berg }
 import ./current { Current, Reach }
 import ./hoop { Hoop }
 import ./ice { Ice, Spot, carve }
+import ./pose { is_underwater }
 import ./rehearsal { Rehearsal, melts_only_wet, seam_lengths }
 import ./sea { Sea }
 import ./seam { Seam }
@@ -154,7 +155,7 @@ fn drama(turn: F64) -> F64 { 2.0 * min(turn, 1.3) + 0.5 * min(turn, 2.4) }
 fn beauty(berg: Berg) -> F64 {
   pose = berg.pose()
   squares = Set.of(berg.ice.stitches.map(stitch => pose.on_cloth(stitch)))
-  white = squares.count(square => square.y >= 0 and berg.seam_at(pose, square) is none)
+  white = squares.count(square => not is_underwater(square) and berg.seam_at(pose, square) is none)
   25.0 * F64(white) / F64(squares.size)
     - 5.0 * sprawl(berg.ice)
     - 0.5 * outline(squares) / berg.ice.radius()

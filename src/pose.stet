@@ -8,6 +8,8 @@ import ./ice { Ice, Spot, nearest }
 // The first row that's underwater, along which the sea's surface is stitched.
 pub const surface_row = -1
 
+pub fn is_underwater(square: Spot) -> Bool { square.y <= surface_row }
+
 const slope_unit = 4096
 
 // A rotation, as some quarter turns and then three shears. Each shear slides whole rows or columns,

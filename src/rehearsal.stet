@@ -3,7 +3,7 @@ import ./berg { Berg, longest_sway, touches_water }
 import ./hoop { Hoop }
 import ./ice { Ice, Spot }
 import ./patch { is_solid }
-import ./pose { Pose }
+import ./pose { Pose, is_underwater }
 import ./seam { Seam, on_top }
 
 pub type Rehearsal {
@@ -171,7 +171,7 @@ spec fn is_swaying(film: [Berg], from: Berg, to: Berg) -> Bool {
 // that.
 fn floats_right(berg: Berg) -> Bool {
   squares = berg.squares()
-  85 * squares.size <= 100 * squares.count(square => square.y < 0) <= 95 * squares.size
+  85 * squares.size <= 100 * squares.count(is_underwater) <= 95 * squares.size
 }
 
 fn looks_right(hoop: Hoop, berg: Berg) -> Bool {

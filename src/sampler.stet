@@ -4,7 +4,7 @@ import ./berg { Berg, touches_water }
 import ./hoop { Hoop }
 import ./ice { Spot, is_on_edge }
 import ./plan { Plan }
-import ./pose { Pose }
+import ./pose { Pose, is_underwater }
 import ./rehearsal { Rehearsal, is_fit, melts_only_wet, what_comes_next }
 import ./sea { Sea, drift_left }
 import ./seam { on_top }
@@ -79,7 +79,7 @@ pub fn Sampler.signature_showing(self) -> Signature? {
 
 fn in_air(berg: Berg) -> List<Spot> {
   pose = berg.pose()
-  berg.ice.stitches.keys().filter(stitch => pose.on_cloth(stitch).y >= 0)
+  berg.ice.stitches.keys().filter(stitch => not is_underwater(pose.on_cloth(stitch)))
 }
 
 // Moves on to the next frame.

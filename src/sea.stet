@@ -3,7 +3,6 @@
 import math { pi }
 import ./hoop { Hoop }
 import ./ice { Spot, nearest }
-import ./pose { surface_row }
 
 // A column and a row of the frame.
 pub type Cell = (Int, Int)
@@ -61,9 +60,8 @@ fn is_in_view(hoop: Hoop, berg: [Spot], cell: Cell) -> Bool {
 pub fn Sea.new(hoop: Hoop, last_berg: [Spot]) -> Sea {
   claim result.hoop == hoop and result.last_berg == last_berg and result.threads.is_empty()
 
-  (_, surface) = hoop.cell_of(Spot { x: 0, y: surface_row })
   var free_berths = Set<Cell>()
-  for row in surface + 2..=hoop.size by 2 {
+  for row in hoop.first_sea_row() + 2..=hoop.size by 2 {
     for column in 0..2 * hoop.size {
       berth = (column, row)
       if (column + row) % 3 != 0 and is_in_view(hoop, last_berg, berth) { free_berths.add(berth) }

@@ -1,6 +1,6 @@
 // The berg's stitches in one frame, as they'd be sewn on real cloth.
 import ./ice { Spot }
-import ./pose { stitches_never_collide }
+import ./pose { is_underwater, stitches_never_collide }
 import ./sampler { Sampler }
 
 // The thread of a stitch: white for ice in the air, blue for ice underwater, or else a seam's.
@@ -41,7 +41,7 @@ pub fn stitches(sampler: Sampler) -> Map<Spot, Stitch> {
     square = pose.on_cloth(spot)
     yarn: Yarn = match sampler.seam_at(pose, square) {
       some(seam) => :seam(seam)
-      none => if square.y >= 0 { :white } else { :blue }
+      none => if is_underwater(square) { :blue } else { :white }
     }
 
     // So this takes no other stitch's place.

@@ -4,6 +4,7 @@ import extra/tui { Frame, Style }
 import ./dyes { Floss, color, ice_style, shadow, snow, starlight, stitched }
 import ./hoop { title_rows }
 import ./marks
+import ./pose { is_underwater }
 import ./sampler { Mood, Sampler }
 
 // The key to the seams is on the hoop's right.
@@ -66,7 +67,7 @@ fn draw_berg(edit frame: Frame, sampler: Sampler, has_few_colors: Bool) {
       draw_seam_stitch(edit frame, column, row, Floss.all[seam], has_few_colors)
     } else {
       paleness = sampler.paleness(stitch)
-      mark = if square.y < 0 or not has_few_colors {
+      mark = if is_underwater(square) or not has_few_colors {
         cross
       } else if paleness < 1.0 {
         "xx"
