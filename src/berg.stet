@@ -18,7 +18,10 @@ const least_spin = 0.003
 const least_visible_turn = 0.05
 
 // A berg that leans by no more than this many radians is still resting on its last waterline.
-const greatest_lean = 0.4
+pub const greatest_lean = 0.4
+
+// A viewer is told of a roll once the berg has tilted by more than this many radians.
+const least_rolling_tilt = 0.5
 
 // Nobody waits longer than this many ticks for a berg to rest. The drag seldom needs half of them.
 pub const longest_sway = 1000
@@ -118,8 +121,7 @@ pub fn Berg.tilt(self) -> F64 {
   (@angle - latest.angle).abs()
 }
 
-// Whether the berg has tilted so far that a viewer is told of a roll.
-pub fn Berg.is_going_over(self) -> Bool { @tilt() > 0.5 }
+pub fn Berg.is_going_over(self) -> Bool { @tilt() > least_rolling_tilt }
 
 // Lets time pass until the berg is at rest, or has had longest_sway ticks to get there.
 pub fn Berg.settle(edit self) {

@@ -88,7 +88,7 @@ fn read_back(pixels: Pixels, left: Int, row: Int, length: Int) -> Text {
 test "a name can be read in the last frame's picture, where it's printed, in the sea or the sky" {
   set_time_limit(240s)
   var sampler = Sampler(Hoop { size: 21 }, 1)
-  sampler.skip_to_end()
+  sampler.skip_to_rest(6)
 
   // In the sky, the space falls on a star.
   for (name, row) in [

@@ -7,7 +7,7 @@ import ./hoop { Hoop, HoopSize }
 import ./keepsake
 import ./player
 import ./png
-import ./sampler { Rest, Sampler }
+import ./sampler { Rest, Sampler, last_rest }
 import ./screen { Screen }
 import ./signature { name_rule, read_name }
 import ./signing
@@ -39,7 +39,7 @@ Options is cli.Cli {
 
 // The one rest to print, or none if the sampler is to be played.
 fn Options.chosen_rest(self) -> Rest? {
-  @rest else if @last or @chart { 6 } else { none }
+  @rest else if @last or @chart { last_rest } else { none }
 }
 
 // The hoop for a file or a pipe, which is the largest that fits in 80 columns.

@@ -2,7 +2,7 @@
 import io
 import sockets
 import tasks
-import ./sampler { Sampler }
+import ./sampler { Sampler, last_rest }
 import ./screen { Screen }
 
 const choices = "Enter: play  r: roll  N: N frames  e: end  q: quit"
@@ -81,7 +81,7 @@ fn Player.play(edit self) {
       @goal = :ask
       @screen.prompt(@sampler, choices)
     } else if @goal == :end {
-      @sampler.skip_to_end()
+      @sampler.skip_to_rest(last_rest)
       @show_frame()
     } else if @time_to_next_frame > 0s {
       start = Clock.monotonic()

@@ -112,7 +112,7 @@ fn Model.hear(edit self, line: Line) {
 
 fn Model.skip_if_asked(edit self) {
   if @is_skipping and @has_room() {
-    @sampler.skip_to_end()
+    @sampler.skip_to_rest(6)
     @frames.push(@window())
   }
 }

@@ -1,6 +1,6 @@
 // Plays a plan frame by frame: the berg rests and is sewn, melts, rolls, and rests again.
 import random
-import ./berg { Berg, touches_water }
+import ./berg { Berg, greatest_lean, touches_water }
 import ./hoop { Hoop }
 import ./ice { Spot, is_on_edge }
 import ./plan { Plan }
@@ -18,8 +18,21 @@ const paling_frames = 60
 // The melting is spread over about this many frames, however many stitches there are.
 const melting_frames = 480
 
+// The berg is said to lean once it has tilted by this many radians.
+const least_lean = 0.1
+
+// It's said to think if it's still moving this many frames after a stitch went, and has tilted by
+// this many radians.
+const undecided_frames = 8
+const undecided_lean = 0.2
+
+// A roll is announced for this many frames, and after that the belly is said to come up.
+const rolling_frames = 24
+
 // One of the berg's rests, by the number of the seam that's sewn in it.
 pub type Rest = Int where 1 <= it <= 6
+
+pub const last_rest: Rest = 6
 
 // What the berg is doing.
 pub type Mood = resting | melting | leaning | thinking | rolling | dripping | finished
@@ -145,21 +158,12 @@ pub fn Sampler.is_finished(self) -> Bool {
   @mood() == :finished
 }
 
-pub fn Sampler.skip_to_end(edit self) {
-  claim terminates
-
-  while not @is_finished() {
-    decreases (@rehearsal.film.size - @place.at, frames_to_wait(self))
-
-    @advance()
-  }
-}
-
-// Skips to the last frame of a rest that hasn't ended yet. The sixth lasts to the sampler's end.
+// Skips to the last frame of a rest that hasn't ended yet. The last rest ends with the sampler.
 pub fn Sampler.skip_to_rest(edit self, rest: Rest) {
   claim terminates
+  claim if rest == 6 { @is_finished() }
 
-  while not @is_finished() and not (rest < 6 and @is_ending_rest(rest)) {
+  while not @is_finished() and not (rest < last_rest and @is_ending_rest(rest)) {
     decreases (@rehearsal.film.size - @place.at, frames_to_wait(self))
 
     @advance()
@@ -220,7 +224,7 @@ fn Sampler.sway(edit self) {
 
 pub fn Sampler.mood(self) -> Mood {
   if @rolling_for > 0 {
-    return if @rolling_for < 24 { :rolling } else { :dripping }
+    return if @rolling_for < rolling_frames { :rolling } else { :dripping }
   }
 
   if @since_seam < paling_frames { return :resting }
@@ -229,9 +233,9 @@ pub fn Sampler.mood(self) -> Mood {
   }
 
   // It's still moving well after a stitch went, or it has leaned too far to rest as it was.
-  is_undecided = @since_stitch > 8 and @berg.tilt() > 0.2
-  if not @berg.is_at_rest and (is_undecided or @berg.tilt() > 0.4) { return :thinking }
-  if @berg.tilt() > 0.1 { :leaning } else { :melting }
+  is_undecided = @since_stitch > undecided_frames and @berg.tilt() > undecided_lean
+  if not @berg.is_at_rest and (is_undecided or @berg.tilt() > greatest_lean) { return :thinking }
+  if @berg.tilt() > least_lean { :leaning } else { :melting }
 }
 
 // From 0 for a stitch that's wet through, to 1 for one that has turned white.

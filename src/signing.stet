@@ -1,5 +1,5 @@
 // Finds a name its place on the cloth, clear of the berg and the waves.
-import ./sampler { Sampler }
+import ./sampler { Sampler, last_rest }
 import ./sea { Sea }
 import ./signature { Name, Signature }
 
@@ -8,7 +8,7 @@ pub type NoRoom {}
 // Plays a copy of the sampler through, to find the place for a name in its last frame.
 pub fn sign(edit sampler: Sampler, name: Name) {
   var last = copy sampler
-  last.skip_to_end()
+  last.skip_to_rest(last_rest)
   signature = place_in(last, name) else fail NoRoom {}
   sampler.sign(signature)
 }
