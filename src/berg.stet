@@ -134,7 +134,9 @@ pub fn Berg.settle(edit self) {
   }
 }
 
-// The loose stitches that are drawn underwater. Some may be open only to the sky.
+// The loose stitches that are drawn underwater. Some may be open only to the sky, and no finished
+// plan melts those. Even so, don't merge this with wet_underside. The search starts by choosing
+// from these, and would otherwise give kept titles other samplers.
 pub fn Berg.underside(self) -> List<Spot> {
   pose = @pose()
   @ice.stitches.keys().filter(stitch => is_within_reach(@ice, pose, stitch))

@@ -9,7 +9,9 @@ import ./berg { Berg }
 import ./buoyancy { skyward, trim }
 import ./ice { Ice, Spot }
 
-// The stitches that a current chooses from.
+// The stitches that a current chooses from. Only wet ones may melt, so `underside` looks needless,
+// but the samplers in kept titles were found with it. Without it, those titles would stitch other
+// samplers. Plan.new says when each is used.
 pub type Reach = underside | wet_underside
 
 pub type Current {
