@@ -1,17 +1,20 @@
 import cli
+import colors { ColorSupport }
 import io
 import terminal
 import ./chart
 import ./embroidery
 import ./hoop { Hoop, HoopSize }
+import ./in_place { InPlace }
+import ./in_turn { InTurn }
 import ./keepsake
-import ./player
+import ./player { Display }
 import ./png
 import ./sampler { Rest, Sampler, last_rest }
-import ./screen { Screen }
 import ./signature { name_rule, read_name }
 import ./signing
 import ./text_frame
+import ./window { is_too_small, largest_hoop, measure, report_under_frame, room_needed }
 
 type Speed = Int where 1 <= it <= 1000
 
@@ -45,8 +48,9 @@ fn Options.chosen_rest(self) -> Rest? {
 // The hoop for a file or a pipe, which is the largest that fits in 80 columns.
 const usual_size = 34
 
-// Every frame goes by way of `show`, whose claim keeps it out of a window that's too small.
-claim never uses text_frame.lines except [Screen.show]
+// Every frame is either printed in turn, or drawn where a claim keeps it out of a small window.
+claim never uses text_frame.lines except [in_turn.print_frame, InPlace.draw]
+claim never uses in_turn.print_frame except [InTurn.show, print_rest]
 
 // Only `save_new` can leave a file, and it never replaces one. The other save is just a trial.
 claim never uses files except [files.read, io.save_with, io.save_new]
@@ -64,18 +68,14 @@ fn main() -> u8 {
     return cli.report(cli.invalid("iceberg", "--name must be {name_rule}"))
   }
 
-  window = screen.measure()
-  largest = if window is some((columns, rows)) {
-    screen.largest_hoop(columns, rows)
-  } else {
-    usual_size
-  }
+  window = measure()
+  largest = if window is some((columns, rows)) { largest_hoop(columns, rows) } else { usual_size }
 
   size = options.size else largest else 21
   palette = terminal.palette(:output)
   is_in_place = window is not none and palette != :plain and options.chosen_rest() is none
-  if is_in_place and screen.is_too_small(window, size) {
-    (columns, rows) = screen.room_needed(size)
+  if is_in_place and is_too_small(window, size) {
+    (columns, rows) = room_needed(size)
     return io.report(
       2,
       "iceberg: the hoop needs a terminal of {columns} columns and {rows} rows, or --last",
@@ -96,27 +96,31 @@ fn main() -> u8 {
     }
   }
 
-  var output = Screen(
+  display = Display {
     palette: if options.color { :true_color } else { palette },
-    is_in_place: is_in_place,
+    is_in_place,
     frame_time: if Terminal.is_terminal(:output) { 1s / options.speed } else { 0s },
-  )
+  }
 
   if options.chosen_rest() is some(rest) {
     sampler.skip_to_rest(rest)
-    if options.chart {
-      Console.print(chart.lines(sampler, rest).join("\n"))
-    } else {
-      output.show(sampler)
-    }
+    print_rest(sampler, rest, options.chart, display.palette)
   } else {
-    frame_shown = player.run(sampler, output) catch e { return io.report(1, "iceberg: {e}") }
+    frame_shown = player.run(sampler, display) catch e { return io.report(1, "iceberg: {e}") }
 
     // The player may have gone on to a frame that there was never room for.
     if options.picture is not none { sampler.skip_to_frame(frame_shown) }
   }
 
   if options.picture is some(file) { keep_picture(file.path(), sampler) } else { 0 }
+}
+
+fn print_rest(sampler: Sampler, rest: Rest, is_chart: Bool, palette: ColorSupport) {
+  if is_chart {
+    Console.print(chart.lines(sampler, rest).join("\n"))
+  } else {
+    in_turn.print_frame(sampler, palette)
+  }
 }
 
 fn keep_picture(path: Path, sampler: Sampler) -> u8 {
@@ -129,7 +133,7 @@ fn keep_picture(path: Path, sampler: Sampler) -> u8 {
     // The report may scroll the title away, so it gives what's needed to try again.
     (_, number) = sampler.title()
     report = "iceberg: {quoted_in_full(e.path)}: {e.reason} ({number})"
-    screen.report_under_frame(sampler.hoop.size, report)
+    report_under_frame(sampler.hoop.size, report)
     return 1
   }
 

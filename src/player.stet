@@ -1,7 +1,10 @@
 // Plays a sampler as the viewer asks, by one command on each line of standard input.
+import colors { ColorSupport }
 import io
 import sockets
 import tasks
+import ./in_place { InPlace }
+import ./in_turn { InTurn }
 import ./sampler { Sampler, last_rest }
 import ./screen { Screen }
 
@@ -37,9 +40,13 @@ fn Goal.after_line(self, line: [u8], sampler: Sampler) -> Goal? {
   }
 }
 
-type Player {
+// How the frames are to be shown.
+pub data Display { palette: ColorSupport, is_in_place: Bool, frame_time: Duration }
+
+type Player<S: Screen> {
   sampler: Sampler,
-  screen: Screen,
+  screen: S,
+  frame_time: Duration,
   input: io.Reader,
   // Whether lines are obeyed as they're typed. Otherwise each waits for its turn at the prompt.
   is_live: Bool,
@@ -50,21 +57,22 @@ type Player {
 
 // Shows the first frame, and then obeys commands until the last frame or a quit. When the input
 // ends, the rest of the sampler plays by itself. Returns the number of the frame that last showed.
-pub fn run(take sampler: Sampler, take output: Screen) -> Int {
+pub fn run(take sampler: Sampler, display: Display) -> Int {
+  sockets.receive_signals(screen.disturbances, signals => {
+    if display.is_in_place {
+      run_on(InPlace(display.palette, signals), sampler, display.frame_time)
+    } else {
+      run_on(InTurn(display.palette, signals), sampler, display.frame_time)
+    }
+  })
+}
+
+fn run_on<S: Screen>(take output: S, take sampler: Sampler, frame_time: Duration) -> Int {
   is_live = Terminal.is_terminal(:input) and Terminal.is_terminal(:output)
   goal = pause_at(sampler)
-  sockets.receive_signals(screen.disturbances, signals => {
-    var player = Player {
-      sampler,
-      screen: output.hearing(signals),
-      input: io.stdin(),
-      is_live,
-      goal,
-    }
-
-    player.play()
-    player.screen.frame_shown
-  })
+  var player = Player { sampler, screen: output, frame_time, input: io.stdin(), is_live, goal }
+  player.play()
+  player.screen.frame_shown()
 }
 
 fn Player.play(edit self) {
@@ -73,7 +81,7 @@ fn Player.play(edit self) {
     @screen.refresh(@sampler)
     if @goal == :ask or not @screen.has_room(@sampler) {
       @wait(longest_wait)
-      @time_to_next_frame = @screen.frame_time
+      @time_to_next_frame = @frame_time
     } else if @sampler.is_finished() {
       // A line that came in along with the last frame mustn't be left for the shell.
       if not (@is_live and @listen(10ms)) { return }
@@ -96,7 +104,7 @@ fn Player.play(edit self) {
 
 fn Player.show_frame(edit self) {
   @screen.show(@sampler)
-  @time_to_next_frame = @screen.frame_time
+  @time_to_next_frame = @frame_time
 }
 
 // Lets some time pass, or less if a line can be read and one comes.

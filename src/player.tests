@@ -155,7 +155,7 @@ fn act(edit user: Viewer, edit model: Model, action: Action) {
 }
 
 fn play_slowly(take sampler: Sampler, is_in_place: Bool) -> u8 {
-  _ = run(sampler, Screen(:plain, is_in_place, frame_time)) catch _ { return 1 }
+  _ = run(sampler, Display { palette: :plain, is_in_place, frame_time }) catch _ { return 1 }
   0
 }
 
