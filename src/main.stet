@@ -8,13 +8,14 @@ import ./hoop { Hoop, HoopSize }
 import ./in_place { InPlace }
 import ./in_turn { InTurn }
 import ./keepsake
+import ./late_report
 import ./player { Display }
 import ./png
 import ./sampler { Rest, Sampler, last_rest }
 import ./signature { name_rule, read_name }
 import ./signing
 import ./text_frame
-import ./window { is_too_small, largest_hoop, measure, report_under_frame, room_needed }
+import ./window { is_too_small, largest_hoop, measure, room_needed }
 
 type Speed = Int where 1 <= it <= 1000
 
@@ -130,18 +131,9 @@ fn keep_picture(path: Path, sampler: Sampler) -> u8 {
   }
 
   keepsake.save(path, png.encode(embroidery.paint(sampler))) catch e {
-    // The report may scroll the title away, so it gives what's needed to try again.
-    (_, number) = sampler.title()
-    report = "iceberg: {quoted_in_full(e.path)}: {e.reason} ({number})"
-    report_under_frame(sampler.hoop.size, report)
+    late_report.print(e, sampler)
     return 1
   }
 
   0
-}
-
-// Quotes a path as an io.Error does, but without cutting a long one short.
-fn quoted_in_full(path: Str) -> Text {
-  escaped = path.chars.map(character => "{quoted_line("{character}")}".replace("\"", ""))
-  "\"{escaped.join("")}\""
 }

@@ -61,8 +61,3 @@ test "the number on a sampler stitches it again, and another number doesn't" {
   expect run(keeping(first.lines()[0])).stdout == first
   expect run("--size 21 --last --seed 2").stdout.lines()[1..] != last_frame().lines()[1..]
 }
-
-test "a path that isn't long is quoted just as in any other report" (path: Text) {
-  failure = io.Error { path: path.first_bytes(200), reason: :exists }
-  expect "{quoted_in_full(failure.path)}: {failure.reason}" == "{failure}"
-}

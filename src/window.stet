@@ -1,5 +1,4 @@
 // A terminal's size, and the room that a hoop needs in it.
-import io
 import ./hoop { HoopSize, title_rows }
 import ./text_frame
 
@@ -32,14 +31,4 @@ pub fn measure() -> Window? {
 pub fn is_too_small(window: Window?, size: HoopSize) -> Bool {
   (columns, rows) = room_needed(size)
   window is some((width, height)) and (width < columns or height < rows)
-}
-
-// Reports a failure as the program ends. In a window that only just holds the frame, a line break
-// would scroll the title away.
-pub fn report_under_frame(size: HoopSize, message: Str) {
-  if Terminal.is_terminal(:error) and measure() is some((_, rows)) and rows == size + extra_rows {
-    _ = Stderr.write(message)
-  } else {
-    io.print_error(message)
-  }
 }
